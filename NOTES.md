@@ -1,0 +1,22 @@
+# Notes
+
+## Open questions
+- **What does a snapshot look like?** SPEC.md gives no format, so README.md defines one: a serial,
+  a line for each keyed record, and a closing line. The order of the records isn't kept.
+- **Is mail that arrives out of order late, or going backwards?** SPEC.md asks both for ordering and
+  for refusal. Snapshots that one run finds together are put in order, and "already applied" means
+  stored by an earlier run. So 5, 7, 6 in one run stores all three, but 6 is refused if an earlier
+  run stored 7.
+- **Who may send a snapshot?** SPEC.md doesn't say, so the sender isn't checked. Anyone who can put
+  mail in the mailbox can add a snapshot, so filter the mail first.
+
+## Rules that must always hold
+1. A serial is newer than another exactly when it's ahead by more than 0 and less than 2^31, modulo
+   2^32. Serials exactly 2^31 apart are refused as ambiguous.
+2. Applying a journal to the snapshot before it gives the next snapshot, record for record.
+3. Every stored snapshot is newer than the one before it. One that goes backwards is refused, its
+   mail is named, and it never changes the base copy or a journal.
+4. Running over the same mail again stores nothing more.
+5. A snapshot that was cut short is never taken for one whose records were deleted.
+6. A rebuilt snapshot that doesn't match the original is never passed off as good.
+7. A crash, a full disk or a second run at the same time never damages what's stored.
