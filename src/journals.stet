@@ -92,3 +92,49 @@ pub fn Journal.apply(self, take before: Snapshot) -> Snapshot {
 pub proof fn reproduces_the_next_snapshot(before: Snapshot, after: Snapshot) {
   claim if between(before, after) is some(journal) { journal.apply(before) == after }
 }
+
+const closing = "end of journal"
+
+pub fn Journal.render(self) -> Text {
+  var text = "journal {@from} to {@to}\n"
+  for key in @edits.keys().sorted() {
+    text.add(match @edits[key] {
+      :add(rest) => "add {key}{rest}\n"
+      :change(rest) => "change {key}{rest}\n"
+      :delete => "delete {key}\n"
+    })
+  }
+
+  text.add("{closing}\n")
+  text
+}
+
+// Returns none if `content` isn't a whole journal.
+pub fn parse(content: [u8]) -> Journal? {
+  lines = (try content.utf8()).lines()
+  if lines.size < 2 or lines[lines.size - 1] != closing { return none }
+
+  ["journal", from_digits, "to", to_digits] = lines[0].split(' ').list() else return none
+  from = try serials.parse(from_digits)
+  to = try serials.parse(to_digits)
+  if serials.compare(to, from) is not :newer { return none }
+
+  var edits = Map<Text, Edit>()
+  for line in lines[1..lines.size - 1] {
+    (key, entry) = try parse_edit(line)
+    if edits.put(key, entry) is not none { return none }
+  }
+
+  Journal { from, to, edits }
+}
+
+fn parse_edit(line: Str) -> (Str, Edit)? {
+  (verb, record) = line.cut(' ')
+  (key, rest) = try snapshots.parse_record(try record)
+  match verb {
+    "add" => (key, :add(rest))
+    "change" => (key, :change(rest))
+    "delete" if rest.is_empty() => (key, :delete)
+    else => none
+  }
+}
