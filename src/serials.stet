@@ -12,13 +12,16 @@ pub spec fn is_newer(serial: Int, other: Int) -> Bool {
   0 < (serial - other).floor_mod(4_294_967_296) < 2_147_483_648
 }
 
+pub spec fn are_opposite(serial: Int, other: Int) -> Bool {
+  (serial - other).abs() == 2_147_483_648
+}
+
 // This isn't transitive, so it can't be given to an ordinary sort.
 pub fn compare(serial: Serial, other: Serial) -> Order {
   claim (result is :newer) == is_newer(serial, other)
   claim (result is :older) == is_newer(other, serial)
   claim (result is :same) == (serial == other)
-  claim (result is :ambiguous)
-    == (serial - other == 2_147_483_648 or other - serial == 2_147_483_648)
+  claim (result is :ambiguous) == are_opposite(serial, other)
 
   forward = serial -% other
   if forward == 0 {

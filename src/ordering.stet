@@ -1,0 +1,72 @@
+// Decides which of the arriving snapshots to store, and in what order.
+import ./serials { Serial, are_opposite, is_newer }
+
+// Each case holds the serial that the refused one was compared with.
+pub type Refusal = older_than(Serial) | ambiguous_with(Serial) | same_as(Serial)
+
+// `ticket` is the caller's way to find the snapshot again.
+pub data Waiting { serial: Serial, ticket: Size }
+
+// The snapshots to store, in order, after the one that has the serial `stored`.
+pub type Queue { pub readonly stored: Serial?, pub readonly waiting: List<Waiting> }
+  claim if @stored is some(latest) and @waiting.size > 0 { is_newer(@waiting[0].serial, latest) }
+  claim every i in 1..@waiting.size { is_newer(@waiting[i].serial, @waiting[i - 1].serial) }
+
+pub fn Queue.new(stored: Serial?) -> Queue { Queue { stored, waiting: [] } }
+
+// The serial that would come just before a snapshot that was inserted at `place`.
+fn Queue.serial_before(self, place: Size) -> Serial? {
+  require place <= @waiting.size
+
+  if place == 0 { @stored } else { @waiting[place - 1].serial }
+}
+
+// Inserts a snapshot in its place, or says why it has none. Call it in the order of arrival.
+//
+// Wraparound comparison only orders serials that are near each other. So the search begins at the
+// newest and goes back a step at a time, which works even if the mail spans the whole circle.
+pub fn Queue.offer(edit self, arrival: Waiting) -> Refusal? {
+  claim @stored == old @stored
+  claim if result is none {
+    is_permutation(@waiting, old @waiting + [arrival])
+  } else {
+    @waiting == old @waiting
+  }
+
+  // Mail that arrives in order is always accepted, and stays in order.
+  claim if (old self).serial_before(old @waiting.size) is some(newest) {
+    if is_newer(arrival.serial, newest) { result is none and @waiting == old @waiting + [arrival] }
+  } else {
+    result is none
+  }
+
+  // What isn't newer than the stored snapshot gets in only if one that's waiting leads up to it.
+  claim if result is none and @stored is some(latest) and not is_newer(arrival.serial, latest) {
+    any earlier in old @waiting { is_newer(arrival.serial, earlier.serial) }
+  }
+
+  // A refusal gives a true reason.
+  claim match result {
+    none => true
+    some(:older_than(other)) => @stored == other and is_newer(other, arrival.serial)
+    some(:ambiguous_with(other)) => are_opposite(arrival.serial, other)
+    some(:same_as(other)) => arrival.serial == other
+  }
+
+  var place: Size = @waiting.size
+  while @serial_before(place) is some(other) {
+    invariant place <= @waiting.size
+    invariant place == @waiting.size or is_newer(@waiting[place].serial, arrival.serial)
+
+    match serials.compare(arrival.serial, other) {
+      :newer => break
+      :same => return :same_as(other)
+      :ambiguous => return :ambiguous_with(other)
+      :older if place == 0 => return :older_than(other)
+      :older => place -= 1
+    }
+  }
+
+  @waiting.insert(place, arrival)
+  none
+}
