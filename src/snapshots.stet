@@ -40,6 +40,11 @@ const closing = "end of snapshot"
 
 const blanks = ascii_set(" \t")
 
+// Whether `content` is meant as a snapshot, even if it's a malformed one.
+pub fn is_snapshot(content: [u8]) -> Bool {
+  (content.strip_prefix("\u{feff}") else content).starts_with(opening)
+}
+
 // Splits a record's line into its key and the rest.
 pub fn parse_record(line: Str) -> (Str, Str)? {
   key_size = line.bytes.find_in(blanks) else line.size

@@ -1,0 +1,47 @@
+import ./sample_mail { attachment, message, multipart, snapshot }
+
+fn found(text: Str) -> List<Text> { snapshot_files(text).map(file => file.utf8_lossy()) }
+
+test "a snapshot is decoded from each transfer encoding" {
+  file = snapshot(1, "café a=b")
+  quoted = "serial 1\ncaf=C3=A9 a=\n=3Db\nend of snapshot\n"
+  expect found(message("m", file)) == [file]
+  expect found(multipart("m", [attachment("8bit", file)])) == [file]
+  expect found(multipart("m", [attachment("quoted-printable", quoted)])) == [file]
+}
+
+test "a snapshot may be the whole mail, or begin with a byte order mark" {
+  file = snapshot(1, "a 1")
+  expect found(attachment("7bit", file)) == [file]
+  expect found(message("m", "\u{feff}{file}")) == ["\u{feff}{file}"]
+}
+
+test "a mail may have several snapshots among other files" {
+  files = [snapshot(2, "a 1"), "-----BEGIN PGP SIGNATURE-----", snapshot(1, "")]
+  expect found(multipart("m", files.map(file => attachment("7bit", file)))) == [files[0], files[2]]
+}
+
+test "a snapshot in the mail's own text, or in a bounced mail, isn't an attachment" {
+  file = snapshot(1, "a 1")
+  bounced = "Content-Type: message/rfc822\n\n{attachment("7bit", file)}"
+  expect found("Subject: hello\n\n{file}").is_empty()
+  expect found(multipart("m", [bounced])).is_empty()
+}
+
+test "a damaged mail fails" {
+  whole = message("m", snapshot(1, "a 1"))
+  expect found(whole.trim_suffix("--cut--\n")) fails mime.RecoverableError.missing_final_boundary
+  expect found(multipart("m", [attachment("base64", "c2Vy!aWFs")])) fails mime.DecodeError.damaged
+}
+
+test "a badly wrapped header doesn't lose the snapshot" {
+  file = snapshot(1, "a 1")
+  expect found("Subject: a long\nsubject\n{message("m", file)}") == [file]
+}
+
+test "a mail is named by its headers, which can't forge a line of the report" {
+  headers = "From: Ops <ops@registry.example>\nSubject: =?utf-8?Q?a=0Ab?=\nMessage-ID: <1@x>\n\n"
+  expect "{origin(3, headers)}"
+    == `mail 3 from "Ops <ops@registry.example>" subject "a\x0ab" id "<1@x>"`
+  expect "{origin(4, "")}" == "mail 4"
+}

@@ -1,0 +1,25 @@
+// Builds the mail that the tests read.
+import codec
+
+// `records` has a semicolon between one record and the next.
+pub fn snapshot(serial: Int, records: Str) -> Text {
+  lines = if records.is_empty() { "" } else { "{records.replace(";", "\n")}\n" }
+  "serial {serial}\n{lines}end of snapshot\n"
+}
+
+pub fn attachment(encoding: Str, body: Str) -> Text {
+  "Content-Disposition: attachment; filename=registry.txt\n"
+    + "Content-Transfer-Encoding: {encoding}\n\n{body}"
+}
+
+// A message with a covering note, and then these parts.
+pub fn multipart(name: Str, parts: [Text]) -> Text {
+  var text = "Message-ID: <{name}@registry.example>\n"
+  text.add("Content-Type: multipart/mixed; boundary=cut\n\n--cut\n\nserial numbers wrap\n")
+  for part in parts { text.add("--cut\n{part}\n") }
+  text + "--cut--\n"
+}
+
+pub fn message(name: Str, file: Str) -> Text {
+  multipart(name, [attachment("base64", codec.base64(file))])
+}
