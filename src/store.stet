@@ -1,0 +1,131 @@
+// The folder that holds the base copy and the journals. Each of its snapshots has a number: 0 for
+// the base copy, and N for the one that journal N leads to.
+//
+// Each file is written once, whole, and after the one before it. So a run that stops anywhere
+// leaves a shorter history, and never a broken one.
+import io
+import ./journals
+import ./serials { is_newer }
+import ./snapshots { Id, Snapshot }
+
+pub table Flaw | message: LogLine {
+  missing      | "is missing"
+  malformed    | "is malformed"
+  misplaced    | "doesn't follow the snapshot before it"
+  mismatched   | "doesn't rebuild to match the original"
+}
+
+pub data Damage { number: Int, flaw: Flaw }
+
+pub Damage is Shown {
+  fn text(self) -> LogLine { "the store is damaged: {file_name(@number)} {@flaw.message}" }
+}
+
+pub fn file_name(number: Int) -> Text {
+  if number == 0 { "base" } else { "journal-{number.zero_pad(6)}" }
+}
+
+fn number_of(name: Str) -> u32? {
+  if name == "base" { return 0 }
+  number = try u32.of(try (try name.strip_prefix("journal-")).parse_digits(10))
+  if name == file_name(number) { number } else { none }
+}
+
+// Goes by the highest number, so that a file that's missing below it is noticed and not replaced.
+pub fn last_number(folder: Path) -> Int? {
+  Int(try io.list_names(folder).filter_map(name => number_of(name)).max())
+}
+
+// Every file begins with a line that identifies the snapshot as it was in the mail.
+fn header(original: Id) -> Text { "original {original.serial} sha256 {original.digest}\n" }
+
+fn parse_header(line: [u8]) -> Id? {
+  ["original", digits, "sha256", digest] = (try line.utf8()).split(' ').list() else return none
+  Id { serial: try serials.parse(digits), digest }
+}
+
+// Returns a file's header, and a reader for the rest of it.
+fn open_file(folder: Path, number: Int) -> (Id, io.Reader) {
+  var reader = io.reader("{folder}/{file_name(number)}") catch io.Error { reason: :missing, .. } {
+    fail Damage { number, flaw: :missing }
+  }
+
+  line = reader.read_line() else fail Damage { number, flaw: :malformed }
+  original = parse_header(line) else fail Damage { number, flaw: :malformed }
+  (original, reader)
+}
+
+pub fn original_id(folder: Path, number: Int) -> Id { open_file(folder, number).0 }
+
+fn read_body(folder: Path, number: Int) -> List<u8> {
+  (_, reader) = open_file(folder, number)
+  reader.read_all()
+}
+
+// Rebuilds the snapshots up to number `last` in turn, and returns that one. Nothing is checked
+// against its original.
+fn replay(folder: Path, last: Int) -> Snapshot {
+  base = read_body(folder, 0)
+  var snapshot = snapshots.parse(base) catch _ { fail Damage { number: 0, flaw: :malformed } }
+  for number in 1..=last {
+    journal = journals.parse(read_body(folder, number))
+      else fail Damage { number, flaw: :malformed }
+    if journal.from != snapshot.serial { fail Damage { number, flaw: :misplaced } }
+    snapshot = journal.apply(snapshot)
+  }
+
+  snapshot
+}
+
+fn check(folder: Path, number: Int, rebuilt: Snapshot) {
+  if rebuilt.id() != original_id(folder, number) { fail Damage { number, flaw: :mismatched } }
+}
+
+// Fails unless the result matches the original.
+pub fn rebuild(folder: Path, number: Int) -> Snapshot {
+  snapshot = replay(folder, number)
+  check(folder, number, snapshot)
+  snapshot
+}
+
+// A store that's open for adding to. It keeps other runs out until it's dropped.
+pub type Writer {
+  folder: Path,
+  lock: io.Lock,
+  pub readonly history: List<Id>,
+  pub readonly latest: Snapshot?,
+}
+
+// Creates the folder if it's missing.
+pub fn Writer.open(take folder: Path) -> Writer {
+  io.make_folders(folder)
+  lock = io.lock("{folder}/")
+
+  // A run that was killed may have left a file that isn't durable yet, and this one relies on it.
+  io.sync(folder)
+
+  last = last_number(folder) else return Writer { folder, lock, history: [], latest: none }
+  latest = rebuild(folder, last)
+  var history = List<Id>()
+  for number in 0..=last { history.push(original_id(folder, number)) }
+  Writer { folder, lock, history, latest }
+}
+
+// Saves the base copy or the next journal, and returns its number.
+pub fn Writer.append(edit self, take snapshot: Snapshot, take id: Id) -> Int {
+  proved require if @latest is some(latest) { is_newer(snapshot.serial, latest.serial) }
+  claim if succeeds {
+    @latest is some(latest) and latest.serial == (old snapshot).serial
+  }
+
+  body = match @latest {
+    none => snapshot.render()
+    some(latest) => (journals.between(latest, snapshot) else panic("it has to be newer")).render()
+  }
+
+  number = @history.size
+  io.save_new("{@folder}/{file_name(number)}", header(id) + body)
+  @history.push(id)
+  @latest = snapshot
+  number
+}
