@@ -15,7 +15,7 @@ pub type Queue { pub readonly stored: Serial?, pub readonly waiting: List<Waitin
 pub fn Queue.new(stored: Serial?) -> Queue { Queue { stored, waiting: [] } }
 
 // The serial that would come just before a snapshot that was inserted at `place`.
-fn Queue.serial_before(self, place: Size) -> Serial? {
+pub fn Queue.serial_before(self, place: Size) -> Serial? {
   require place <= @waiting.size
 
   if place == 0 { @stored } else { @waiting[place - 1].serial }

@@ -23,3 +23,12 @@ pub fn multipart(name: Str, parts: [Text]) -> Text {
 pub fn message(name: Str, file: Str) -> Text {
   multipart(name, [attachment("base64", codec.base64(file))])
 }
+
+// An mbox file's entry for a mail with one snapshot. Join these to make a mailbox.
+pub fn entry(name: Str, serial: Int, records: Str) -> Text {
+  in_mailbox(message(name, snapshot(serial, records)))
+}
+
+pub fn in_mailbox(text: Str) -> Text {
+  "From ops@registry.example Thu Jan  7 06:00:00 2027\n{text}\n"
+}

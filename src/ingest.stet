@@ -1,0 +1,115 @@
+// The `ingest` command. It goes through the mailbox to decide what to store and in what order, and
+// then reads those snapshots again to store them.
+import ./mail { Origin }
+import ./mailboxes { Mailbox }
+import ./ordering { Queue, Refusal, Waiting }
+import ./serials { Serial }
+import ./snapshots { Id, Snapshot }
+import ./store
+
+pub data Totals { stored: Int = 0, duplicates: Int = 0, refused: Int = 0 }
+
+pub data MailboxChanged {}
+
+pub MailboxChanged is Shown {
+  fn text(self) -> LogLine {
+    "the mailbox was rewritten while it was being read, so run this again"
+  }
+}
+
+// A snapshot, and where to find it again: its mail's offset, and which of that mail's snapshots.
+data Arrival { id: Id, origin: Origin, offset: Size, index: Size }
+
+// What the first reading has found so far. The queue's tickets are indexes in `accepted`, and
+// `known` has the snapshots that are stored or accepted.
+data Survey {
+  queue: Queue,
+  known: Set<Id>,
+  accepted: List<Arrival> = [],
+  totals: Totals = Totals {},
+}
+
+pub fn run(folder: Path, mailbox_path: Path) -> Totals {
+  mailbox = Mailbox.open(mailbox_path)
+  var writer = store.Writer.open(folder)
+  survey = survey_mailbox(mailbox, writer)
+
+  var totals = survey.totals
+  for place, waiting in survey.queue.waiting {
+    invariant writer.latest?.serial == survey.queue.serial_before(place)
+
+    arrival = survey.accepted[waiting.ticket]
+    snapshot = read_again(mailbox, arrival) else fail MailboxChanged {}
+    if snapshot.serial != waiting.serial { panic("the ticket is for another snapshot") }
+    name = store.file_name(writer.append(snapshot, arrival.id))
+    totals.stored += 1
+    Console.line("stored serial {waiting.serial} as {name}: {arrival.origin}")
+  }
+
+  totals
+}
+
+fn survey_mailbox(mailbox: Mailbox, writer: store.Writer) -> Survey {
+  claim if succeeds { result.queue.stored == writer.latest?.serial }
+
+  var survey = Survey { queue: Queue.new(writer.latest?.serial), known: Set.of(writer.history) }
+  var mail_count = 0
+  mailbox.each_message((message, offset) => {
+    invariant survey.queue.stored == writer.latest?.serial
+
+    mail_count += 1
+    survey.read_mail(message, mail.origin(mail_count, message), offset)
+  })
+
+  survey
+}
+
+fn Survey.read_mail(edit self, message: [u8], origin: Origin, offset: Size) {
+  claim @queue.stored == old @queue.stored
+
+  files = mail.snapshot_files(message) catch e {
+    @refuse(origin, "it's damaged: {e}")
+    return
+  }
+
+  if files.is_empty() { Console.line("ignored {origin}: no snapshot is attached") }
+  for index, file in files {
+    snapshot = snapshots.parse(file) catch e {
+      @refuse(origin, "its snapshot is malformed: {e}")
+      continue
+    }
+
+    @consider(Arrival { id: snapshot.id(), origin, offset, index })
+  }
+}
+
+fn Survey.consider(edit self, take arrival: Arrival) {
+  serial = arrival.id.serial
+  if @known.has(arrival.id) {
+    @totals.duplicates += 1
+  } else if @queue.offer(Waiting { serial, ticket: @accepted.size }) is some(refusal) {
+    @refuse(arrival.origin, explain(serial, refusal))
+  } else {
+    @known.add(arrival.id)
+    @accepted.push(arrival)
+  }
+}
+
+fn Survey.refuse(edit self, origin: Origin, reason: LogLine) {
+  @totals.refused += 1
+  Log.line("refused {origin}: {reason}")
+}
+
+table explain(serial: Serial, refusal: Refusal) -> LogLine {
+  _ | :older_than(other)     => "serial {serial} is older than {other}, which is already applied"
+  _ | :ambiguous_with(other) => "serial {serial} is ambiguous, being exactly 2^31 from {other}"
+  _ | :same_as(_)            => "serial {serial} has already been used for different records"
+}
+
+// Returns none unless the mailbox still has the same snapshot in the same place.
+fn read_again(mailbox: Mailbox, arrival: Arrival) -> Snapshot? {
+  message = try mailbox.message_at(arrival.offset)
+  files = mail.snapshot_files(message) catch _ { return none }
+  snapshot = snapshots.parse(try files.get(arrival.index)) catch _ { return none }
+  if snapshot.id() == arrival.id { snapshot } else { none }
+}
