@@ -2,17 +2,32 @@
 import cli
 import io
 import ./ingest
+import ./inspect
+import ./serials { Serial }
 import ./store
 
 // Turns registry snapshots that came by email into a base copy and journals.
 type Command =
   | ingest(store: cli.File, mailbox: cli.File)  // store the new snapshots in an mbox file
+  | rebuild(store: cli.File, Choice)  // print a stored snapshot, by default the latest
+  | verify(store: cli.File)  // check that every snapshot rebuilds to match its original
+
+data Choice {
+  serial: Serial?,  // the most recent snapshot that has this serial
+  journal: u32?,    // the snapshot that this journal leads to, or 0 for the base copy
+} where serial is none or journal is none, "--serial and --journal can't be used together"
 
 Command is cli.Cli
+Choice is cli.Cli { serial as "--serial N", journal as "--journal N" }
 
 const exit_refused: u8 = 1
 const exit_failed: u8 = 2
 const exit_damaged: u8 = 3
+
+fn Choice.target(self) -> inspect.Target {
+  if @serial is some(serial) { return :serial(serial) }
+  if @journal is some(number) { :journal(number) } else { :latest }
+}
 
 fn run(command: Command) -> u8 {
   match command {
@@ -22,6 +37,14 @@ fn run(command: Command) -> u8 {
         "{totals.stored} stored, {totals.duplicates} duplicate, {totals.refused} refused"
       )
       if totals.refused > 0 { exit_refused } else { 0 }
+    }
+    :rebuild(folder, choice) => {
+      inspect.rebuild(folder.path(), choice.target())
+      0
+    }
+    :verify(folder) => {
+      inspect.verify(folder.path())
+      0
     }
   }
 }

@@ -105,3 +105,57 @@ test "nothing is added to a damaged store" with scenarios {
     expect read_file("db/journal-000001") is none
   })
 }
+
+fn printed(serial: Int, records: Str) -> CommandResult {
+  CommandResult { stdout: snapshot(serial, records) }
+}
+
+fn failed(exit_code: u8, reason: Str) -> CommandResult {
+  CommandResult { exit_code, stderr: "journaler: {reason}\n" }
+}
+
+test "any snapshot can be rebuilt, even if its serial has come around again" with scenarios {
+  with_tool(() => {
+    _ = ingest_mail([
+      entry("a", 7, "y 1;x 1"),
+      entry("b", 1_500_000_000, ""),
+      entry("c", 3_000_000_000, "x 3"),
+      entry("d", 7, "x 4"),
+      entry("e", 8, "x 4"),
+    ])
+    expect run_command("rebuild db") == printed(8, "x 4")
+    expect run_command("rebuild db --serial 1500000000") == printed(1_500_000_000, "")
+    expect run_command("rebuild db --serial 7") == printed(7, "x 4")
+    expect run_command("rebuild db --journal 0") == printed(7, "x 1;y 1")
+    expect run_command("rebuild db --journal 2") == printed(3_000_000_000, "x 3")
+  })
+}
+
+test "asking for what isn't stored fails" with scenarios {
+  with_tool(() => {
+    expect run_command("verify db") == failed(2, "\"db\": no such file or folder")
+    _ = ingest_mail([])
+    expect run_command("verify db") == failed(2, "the store has no snapshots")
+    _ = ingest_mail([entry("a", 1, "x 1")])
+    expect run_command("rebuild db --serial 2")
+      == failed(2, "the store has no snapshot with serial 2")
+    expect run_command("rebuild db --journal 1") == failed(2, "the store has no journal 1")
+    expect run_command("rebuild db --serial 4294967297").exit_code == 2
+    expect run_command("rebuild db --serial 1 --journal 0").exit_code == 2
+  })
+}
+
+test "verify finds damage that a later journal covers up" with scenarios {
+  with_tool(() => {
+    _ = ingest_mail([entry("a", 1, "x 1"), entry("b", 2, "x 2"), entry("c", 3, "x 3")])
+    expect run_command("verify db").exit_code == 0
+    write_file("db/journal-000001", (read_file("db/journal-000001") else "").replace("x 2", "x 9"))
+
+    damaged =
+      failed(3, "the store is damaged: journal-000001 doesn't rebuild to match the original")
+    expect run_command("rebuild db --serial 2") == damaged
+    expect run_command("rebuild db") == printed(3, "x 3")
+    expect run_command("verify db")
+      == CommandResult { ..damaged, stdout: "base: serial 1, 1 record, matches the original\n" }
+  })
+}

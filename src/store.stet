@@ -62,16 +62,19 @@ fn read_body(folder: Path, number: Int) -> List<u8> {
   reader.read_all()
 }
 
-// Rebuilds the snapshots up to number `last` in turn, and returns that one. Nothing is checked
-// against its original.
-fn replay(folder: Path, last: Int) -> Snapshot {
+// Rebuilds the snapshots up to number `last`, shows each to `visit`, and returns the last. None of
+// them is checked against its original.
+fn replay<E>(folder: Path, last: Int, visit: fn(Int, Snapshot) fails E) -> Snapshot {
   base = read_body(folder, 0)
   var snapshot = snapshots.parse(base) catch _ { fail Damage { number: 0, flaw: :malformed } }
+  visit(0, snapshot)
+
   for number in 1..=last {
     journal = journals.parse(read_body(folder, number))
       else fail Damage { number, flaw: :malformed }
     if journal.from != snapshot.serial { fail Damage { number, flaw: :misplaced } }
     snapshot = journal.apply(snapshot)
+    visit(number, snapshot)
   }
 
   snapshot
@@ -83,9 +86,18 @@ fn check(folder: Path, number: Int, rebuilt: Snapshot) {
 
 // Fails unless the result matches the original.
 pub fn rebuild(folder: Path, number: Int) -> Snapshot {
-  snapshot = replay(folder, number)
+  snapshot = replay(folder, number, (_, _) => {})
   check(folder, number, snapshot)
   snapshot
+}
+
+// Rebuilds every snapshot up to number `last`, and fails at the first that doesn't match its
+// original. `on_match` hears of the ones before that.
+pub fn verify(folder: Path, last: Int, on_match: fn(Int, Snapshot)) {
+  _ = replay(folder, last, (number, snapshot) => {
+    check(folder, number, snapshot)
+    on_match(number, snapshot)
+  })
 }
 
 // A store that's open for adding to. It keeps other runs out until it's dropped.

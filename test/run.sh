@@ -39,6 +39,14 @@ expect_exit 1 "$PROGRAM" ingest db inbox
 expect_text err 'refused mail 3 subject dump-0: serial 0 is older than 1'
 cat db/base db/journal-* | cmp - before
 
+expect_exit 0 "$PROGRAM" verify db
+expect_text out 'journal-000001: serial 1, 2 records, matches the original'
+
+# The digest in a file's first line is that of what rebuild prints.
+expect_exit 0 "$PROGRAM" rebuild db --serial 4294967295
+printf 'serial 4294967295\na 0\nb 2\nend of snapshot\n' | cmp - out
+expect_text db/base "original 4294967295 sha256 $(sha256sum < out | cut -d ' ' -f 1)"
+
 expect_exit 2 "$PROGRAM" ingest other missing
 expect_text err 'no such file or folder'
 test ! -e other

@@ -1,0 +1,47 @@
+// The `rebuild` and `verify` commands, which only read the store. They need no lock, since a file
+// never changes once it's there.
+import io
+import ./serials { Serial }
+import ./store
+
+pub type Target = latest | serial(Serial) | journal(u32)
+
+pub type NotFound = any_snapshot | serial(Serial) | journal(u32)
+
+pub NotFound is Shown {
+  fn text(self) -> LogLine {
+    match self {
+      :any_snapshot => "the store has no snapshots"
+      :serial(serial) => "the store has no snapshot with serial {serial}"
+      :journal(number) => "the store has no journal {number}"
+    }
+  }
+}
+
+fn find(folder: Path, target: Target) -> Int {
+  last = store.last_number(folder) else fail NotFound.any_snapshot
+  match target {
+    :latest => last
+    :journal(number) => if number <= last { Int(number) } else { fail NotFound.journal(number) }
+    :serial(serial) => {
+      for number in reverse 0..last + 1 {
+        if store.original_id(folder, number).serial == serial { return number }
+      }
+
+      fail NotFound.serial(serial)
+    }
+  }
+}
+
+pub fn rebuild(folder: Path, target: Target) {
+  text = store.rebuild(folder, find(folder, target)).render()
+  io.with_stdout(add => add(text))
+}
+
+pub fn verify(folder: Path) {
+  store.verify(folder, find(folder, :latest), (number, snapshot) => {
+    name = store.file_name(number)
+    records = snapshot.records.size.with_noun("record", "records")
+    Console.print("{name}: serial {snapshot.serial}, {records}, matches the original")
+  })
+}
