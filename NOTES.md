@@ -20,3 +20,7 @@
 5. A snapshot that was cut short is never taken for one whose records were deleted.
 6. A rebuilt snapshot that doesn't match the original is never passed off as good.
 7. A crash, a full disk or a second run at the same time never damages what's stored.
+
+## Other rules
+- A refused mail is recognized by its Message-ID, its Date and its snapshot. A mail with neither
+  header can't be told from a later one with the same snapshot.

@@ -1,8 +1,10 @@
 // The `ingest` command. It goes through the mailbox to decide what to store and in what order, and
 // then reads those snapshots again to store them.
+import system
 import ./mail { Origin }
 import ./mailboxes { Mailbox }
 import ./ordering { Queue, Refusal, Waiting }
+import ./refusals { Refusals }
 import ./serials { Serial }
 import ./snapshots { Id, Snapshot }
 import ./store
@@ -25,6 +27,7 @@ data Arrival { id: Id, origin: Origin, offset: Size, index: Size }
 data Survey {
   queue: Queue,
   known: Set<Id>,
+  refusals: Refusals,
   accepted: List<Arrival> = [],
   totals: Totals = Totals {},
 }
@@ -32,7 +35,11 @@ data Survey {
 pub fn run(folder: Path, mailbox_path: Path) -> Totals {
   mailbox = Mailbox.open(mailbox_path)
   var writer = store.Writer.open(folder)
-  survey = survey_mailbox(mailbox, writer)
+  earlier_refusals = refusals.load(folder)
+  survey = survey_mailbox(mailbox, writer, earlier_refusals)
+
+  // This comes first, since a new snapshot may make a refused one look newer.
+  if survey.refusals != earlier_refusals { refusals.save(folder, survey.refusals) }
 
   var totals = survey.totals
   for place, waiting in survey.queue.waiting {
@@ -49,10 +56,15 @@ pub fn run(folder: Path, mailbox_path: Path) -> Totals {
   totals
 }
 
-fn survey_mailbox(mailbox: Mailbox, writer: store.Writer) -> Survey {
+fn survey_mailbox(mailbox: Mailbox, writer: store.Writer, earlier_refusals: Refusals) -> Survey {
   claim if succeeds { result.queue.stored == writer.latest?.serial }
 
-  var survey = Survey { queue: Queue.new(writer.latest?.serial), known: Set.of(writer.history) }
+  var survey = Survey {
+    queue: Queue.new(writer.latest?.serial),
+    known: Set.of(writer.history),
+    refusals: earlier_refusals,
+  }
+
   var mail_count = 0
   mailbox.each_message((message, offset) => {
     invariant survey.queue.stored == writer.latest?.serial
@@ -85,10 +97,15 @@ fn Survey.read_mail(edit self, message: [u8], origin: Origin, offset: Size) {
 
 fn Survey.consider(edit self, take arrival: Arrival) {
   serial = arrival.id.serial
+  mail_key = refusals.key(arrival.origin, arrival.id)
   if @known.has(arrival.id) {
     @totals.duplicates += 1
+  } else if @refusals.get(mail_key) is some(reason) {
+    @refuse(arrival.origin, "as before, {system.unquoted_line(reason)}")
   } else if @queue.offer(Waiting { serial, ticket: @accepted.size }) is some(refusal) {
-    @refuse(arrival.origin, explain(serial, refusal))
+    reason = explain(serial, refusal)
+    @refusals[mail_key] = reason.unquoted()
+    @refuse(arrival.origin, reason)
   } else {
     @known.add(arrival.id)
     @accepted.push(arrival)

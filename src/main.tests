@@ -159,3 +159,33 @@ test "verify finds damage that a later journal covers up" with scenarios {
       == CommandResult { ..damaged, stdout: "base: serial 1, 1 record, matches the original\n" }
   })
 }
+
+test "refused mail stays refused when its serial comes to look newer" with scenarios {
+  with_tool(() => {
+    entries = [entry("a", 10, "x 1"), entry("bad", 2_147_483_658, "x 2"), entry("c", 11, "x 3")]
+    expect ingest_mail(entries).stdout.ends_with("2 stored, 0 duplicate, 1 refused\n")
+
+    // A mail program has removed the first mail, and marked the second as read.
+    expect ingest_mail([entries[1].replace("Message-ID", "Status: RO\nMessage-ID"), entries[2]])
+      == CommandResult {
+        exit_code: 1,
+        stdout: "0 stored, 1 duplicate, 1 refused\n",
+        stderr: "refused {named(1, "bad")}: as before, "
+          + "serial 2147483658 is ambiguous, being exactly 2^31 from 10\n",
+      }
+
+    expect run_command("rebuild db") == printed(11, "x 3")
+
+    _ = ingest_mail([entry("sent-again", 2_147_483_658, "x 2")])
+    expect run_command("rebuild db") == printed(2_147_483_658, "x 2")
+  })
+}
+
+test "a mail that was still being delivered is stored by the next run" with scenarios {
+  with_tool(() => {
+    whole = entry("a", 1, "x 1")
+    expect ingest_mail([whole[..whole.size - 20]]).exit_code == 1
+    expect ingest_mail([whole]).exit_code == 0
+    expect run_command("rebuild db") == printed(1, "x 1")
+  })
+}
