@@ -3,8 +3,21 @@ import cli
 import io
 import ./ingest
 import ./inspect
+import ./refusals
 import ./serials { Serial }
 import ./store
+
+// A base copy or a journal is only ever created. Nothing can replace, rename or remove one.
+claim never uses files except [
+  files.read,
+  io.make_folders,
+  io.lock,
+  io.sync,
+  io.save_new,
+  refusals.save,
+]
+
+claim never uses io.save_new except [store.Writer.append]
 
 // Turns registry snapshots that came by email into a base copy and journals.
 type Command =

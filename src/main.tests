@@ -1,5 +1,7 @@
 // These tests run the real main on a simulated machine.
-import server/scenarios { CommandResult, read_file, run_command, write_file }
+import server/scenarios {
+  CommandResult, check_concurrent, power_loss, read_file, run_command, write_file,
+}
 import ./sample_mail { attachment, entry, in_mailbox, message, multipart, snapshot }
 
 fn with_tool(scene: fn()) { scenarios.run(main, autostart: false, scene) }
@@ -187,5 +189,104 @@ test "a mail that was still being delivered is stored by the next run" with scen
     expect ingest_mail([whole[..whole.size - 20]]).exit_code == 1
     expect ingest_mail([whole]).exit_code == 0
     expect run_command("rebuild db") == printed(1, "x 1")
+  })
+}
+
+// Prints each stored snapshot, oldest first.
+fn stored_snapshots() -> List<Text> {
+  var found = List<Text>()
+  loop {
+    result = run_command("rebuild db --journal {found.size}")
+    if result.exit_code != 0 {
+      expect result.exit_code == 2
+      return found
+    }
+
+    found.push(result.stdout)
+  }
+}
+
+test "whatever interrupts a run, the next one finishes its work" with scenarios {
+  with_tool(() => {
+    entries = [
+      entry("a", 10, "x 1"),
+      entry("bad", 2_147_483_658, "x 2"),
+      entry("c", 12, "y 4"),
+      entry("d", 11, "x 3"),
+    ]
+    expected = [snapshot(10, "x 1"), snapshot(11, "x 3"), snapshot(12, "y 4")]
+    if each(false, true) { _ = ingest_mail(entries[..1]) }
+    write_file("mail", entries.join(""))
+
+    simulate(() => { _ = run_command("ingest db mail") })
+    so_far = stored_snapshots()
+    expect so_far == expected[..so_far.size]
+
+    expect run_command("ingest db mail").stdout.ends_with("duplicate, 1 refused\n")
+    power_loss()
+    expect stored_snapshots() == expected
+    expect run_command("ingest db mail").stdout == "0 stored, 3 duplicate, 1 refused\n"
+  })
+}
+
+table Concurrent | arguments: Str {
+  ingest_earlier | "ingest db earlier"
+  ingest_later   | "ingest db later"
+  rebuild        | "rebuild db"
+  verify         | "verify db"
+}
+
+test "two commands at once act as if one ran after the other" with scenarios {
+  first = each(Concurrent.all)
+  second = each(Concurrent.all)
+  with_tool(() => {
+    _ = ingest_mail([entry("a", 1, "x 1")])
+    write_file("earlier", entry("b", 2, "x 2"))
+    write_file("later", entry("c", 3, "x 3"))
+    check_concurrent(first.arguments, second.arguments)
+  })
+}
+
+// A delivery's serial is a little way either side of the wrap, so the model can use an ordinary
+// sort.
+type Step = deliver(Offset, Contents) | run
+type Offset = Int where -3 <= it <= 3
+
+table Contents | records: Str {
+  empty        | ""
+  one          | "x 1"
+  changed      | "x 2;y 3"
+}
+
+test "runs over a growing mailbox match a simple model" (steps: List<Step>) with scenarios {
+  with_tool(() => {
+    var entries = List<Text>(), delivered = List<(Int, Contents)>(), kept = List<(Int, Contents)>()
+    for step in steps + [Step.run] {
+      match step {
+        :deliver(offset, contents) => {
+          entries.push(entry("m{entries.size}", offset.floor_mod(1 << 32), contents.records))
+          delivered.push((offset, contents))
+        }
+        :run => {
+          applied = kept.last()?.0
+          for (offset, contents) in delivered {
+            is_ahead = if applied is some(latest) { offset > latest } else { true }
+            if is_ahead and not kept.any(other => other.0 == offset) {
+              kept.push((offset, contents))
+            }
+          }
+
+          kept.sort_by(pair => pair.0)
+          refused = delivered.count(pair => not kept.has(pair))
+          result = ingest_mail(entries)
+          expect result.stdout.ends_with(", {refused} refused\n")
+          expect result.stderr.lines().size == refused
+          expect result.exit_code == min(refused, 1)
+        }
+      }
+    }
+
+    expect stored_snapshots()
+      == kept.map(((offset, contents)) => snapshot(offset.floor_mod(1 << 32), contents.records))
   })
 }

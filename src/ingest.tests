@@ -1,0 +1,19 @@
+import io
+import system { FakeDisk }
+import ./sample_mail { entry, snapshot }
+
+with Fs, Disk, FileInfo, FileControl = FakeDisk.new()
+
+test "a mailbox that's rewritten between the two readings is noticed" {
+  first = entry("a", 1, "x 1")
+  second = entry("b", 2, "x 2")
+  io.save("mail", first + second)
+  mailbox = Mailbox.open("mail")
+  arrival = survey_mailbox(mailbox, store.Writer.open("db"), Refusals()).accepted[1]
+  expect read_again(mailbox, arrival) == snapshots.parse(snapshot(2, "x 2"))
+
+  file = io.open_to_write("mail")
+  file.resize(0)
+  file.add(each(first, second + first, first + entry("b", 2, "x 9"), "\n\n\n" + second + first))
+  expect read_again(mailbox, arrival) is none
+}
