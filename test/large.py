@@ -1,0 +1,66 @@
+#!/usr/bin/env python3
+"""Runs $PROGRAM on large and long mailboxes that Python's own mail library wrote."""
+import mailbox
+import os
+import random
+import subprocess
+from email.message import EmailMessage
+
+
+def run(*arguments):
+    return subprocess.run([os.environ["PROGRAM"], *arguments], check=True, capture_output=True).stdout
+
+
+def snapshot(serial, lines):
+    return "\n".join([f"serial {serial}", *lines, "end of snapshot", ""]).encode()
+
+
+def write_mailbox(path, files):
+    box = mailbox.mbox(path)
+    for file in files:
+        message = EmailMessage()
+        message["From"] = "Registry <ops@registry.example>"
+        message.set_content("From the registry, with a snapshot attached.")
+        message.add_attachment(file, maintype="application", subtype="octet-stream", filename="dump")
+        box.add(message)
+    box.close()
+
+
+def check_large_snapshots(record_count):
+    rng = random.Random(1)
+    records = {f"name{n}.example": f"ns{n % 97}.host.example" for n in range(record_count)}
+    files, expected = [], {}
+    for serial in [2**32 - 2, 2**32 - 1, 0]:
+        for index, key in enumerate(rng.sample(list(records), 200)):
+            if index % 2:
+                records[key] = f"moved{serial}.example"
+            else:
+                records[f"new-{key}"] = records.pop(key)
+        lines = [f"{key} {value}" for key, value in records.items()]
+        rng.shuffle(lines)
+        files.append(snapshot(serial, lines))
+        expected[serial] = snapshot(serial, sorted(lines))
+
+    write_mailbox("large.mbox", reversed(files))
+    assert run("ingest", "large", "large.mbox").endswith(b"3 stored, 0 duplicate, 0 refused\n")
+    for serial, text in expected.items():
+        assert run("rebuild", "large", "--serial", str(serial)) == text, serial
+
+    # It has 100 each of additions, deletions and changes, and three lines around them.
+    with open("large/journal-000002") as journal:
+        assert len(journal.readlines()) == 303
+
+
+def check_long_history(mail_count):
+    # The serials go around the circle many times, and each pair of mails arrives swapped.
+    files = [snapshot(n * 100_000_007 % 2**32, [f"key{n % 5} {n}"]) for n in range(mail_count)]
+    write_mailbox("long.mbox", [files[n ^ 1] for n in range(mail_count)])
+    assert run("ingest", "long", "long.mbox").endswith(b"%d stored, 0 duplicate, 0 refused\n" % mail_count)
+    assert run("ingest", "long", "long.mbox") == b"0 stored, %d duplicate, 0 refused\n" % mail_count
+    assert len(run("verify", "long").splitlines()) == mail_count
+    for number in [0, 1, mail_count // 2, mail_count - 1]:
+        assert run("rebuild", "long", "--journal", str(number)) == files[number], number
+
+
+check_large_snapshots(int(os.environ.get("RECORDS", 200_000)))
+check_long_history(int(os.environ.get("MAILS", 500)))
