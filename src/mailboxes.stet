@@ -8,7 +8,9 @@ pub type Mailbox { file: io.File }
 // A message is read twice, so that only one is in memory at a time. A pipe can't do that.
 pub fn Mailbox.open(path: Path) -> Mailbox {
   file = io.open(path)
-  if file.stat().kind is not :file { fail file.error(:not_file) }
+  kind = file.stat().kind
+  if kind is :folder { fail file.error(:is_folder) }
+  if kind is not :file { fail file.error(:not_file) }
   Mailbox { file }
 }
 

@@ -49,6 +49,10 @@ expect_text db/base "original 4294967295 sha256 $(sha256sum < out | cut -d ' ' -
 
 expect_exit 2 "$PROGRAM" ingest other missing
 expect_text err 'no such file or folder'
+expect_exit 2 "$PROGRAM" ingest other db
+expect_text err 'folder'
+cat inbox | expect_exit 2 "$PROGRAM" ingest other /dev/stdin
+expect_text err 'a pipe'
 test ! -e other
 
 expect_exit 0 "$PROGRAM" --help
