@@ -24,3 +24,9 @@
 ## Other rules
 - A refused mail is recognized by its Message-ID, its Date and its snapshot. A mail with neither
   header can't be told from a later one with the same snapshot.
+- The mailbox has to be a file, and not a pipe, since it's read twice. It's never changed.
+- If a mailbox has two different snapshots with one serial, the one that arrived first is stored.
+- If the store's last journals are deleted, it just has a shorter history, and `ingest` makes them
+  again from the mail. A file that's missing before the last is damage.
+- If standard output can't be written, `ingest` and `verify` exit with 101. A closed pipe ends any
+  command with 141. What was stored stays stored.
