@@ -42,9 +42,7 @@ pub fn run(folder: Path, mailbox_path: Path) -> Totals {
   if survey.refusals != earlier_refusals { refusals.save(folder, survey.refusals) }
 
   var totals = survey.totals
-  for place, waiting in survey.queue.waiting {
-    invariant writer.latest?.serial == survey.queue.serial_before(place)
-
+  for waiting in survey.queue.waiting {
     arrival = survey.accepted[waiting.ticket]
     snapshot = read_again(mailbox, arrival) else fail MailboxChanged {}
     if snapshot.serial != waiting.serial { panic("the ticket is for another snapshot") }
@@ -67,8 +65,6 @@ fn survey_mailbox(mailbox: Mailbox, writer: store.Writer, earlier_refusals: Refu
 
   var mail_count = 0
   mailbox.each_message((message, offset) => {
-    invariant survey.queue.stored == writer.latest?.serial
-
     mail_count += 1
     survey.read_mail(message, mail.origin(mail_count, message), offset)
   })

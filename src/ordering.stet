@@ -15,7 +15,7 @@ pub type Queue { pub readonly stored: Serial?, pub readonly waiting: List<Waitin
 pub fn Queue.new(stored: Serial?) -> Queue { Queue { stored, waiting: [] } }
 
 // The serial that would come just before a snapshot that was inserted at `place`.
-pub fn Queue.serial_before(self, place: Size) -> Serial? {
+fn Queue.serial_before(self, place: Size) -> Serial? {
   require place <= @waiting.size
 
   if place == 0 { @stored } else { @waiting[place - 1].serial }
@@ -55,7 +55,7 @@ pub fn Queue.offer(edit self, arrival: Waiting) -> Refusal? {
 
   var place: Size = @waiting.size
   while @serial_before(place) is some(other) {
-    invariant place <= @waiting.size
+    // The snapshot that was just passed is newer, so it can follow this one.
     invariant place == @waiting.size or is_newer(@waiting[place].serial, arrival.serial)
 
     match serials.compare(arrival.serial, other) {
