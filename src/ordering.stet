@@ -34,7 +34,7 @@ pub fn Queue.offer(edit self, arrival: Waiting) -> Refusal? {
   }
 
   // Mail that arrives in order is always accepted, and stays in order.
-  claim if (old self).serial_before(old @waiting.size) is some(newest) {
+  claim if ((old @waiting).last()?.serial else @stored) is some(newest) {
     if is_newer(arrival.serial, newest) { result is none and @waiting == old @waiting + [arrival] }
   } else {
     result is none
