@@ -183,6 +183,46 @@ test "refused mail stays refused when its serial comes to look newer" with scena
   })
 }
 
+// What may set a later mail apart from a refused one, and whether that makes it a new mail.
+table Difference | from: Str  | to: Str           | is_new: Bool {
+  sender         | "From: a"  | "From: b"         | false
+  subject        | "dump"     | "[registry] dump" | false
+  message_id     | "<bad@"    | "<again@"         | true
+  date           | "06:00:01" | "12:00:01"        | true
+  records        | "x 2"      | "x 9"             | true
+  serial         | "658\n"    | "657\n"           | true
+}
+
+test "a refused mail is recognized by its Message-ID, its Date and its snapshot" with scenarios {
+  difference = each(Difference.all)
+  with_tool(() => {
+    bad = in_mailbox(
+      "From: a@registry.example\nSubject: dump\nDate: Thu, 7 Jan 2027 06:00:01 +0000\n"
+        + multipart("bad", [attachment("7bit", snapshot(2_147_483_658, "x 2"))])
+    )
+    expect ingest_mail([entry("a", 10, "x 1"), bad, entry("c", 11, "x 3")]).exit_code == 1
+
+    later = bad.replace(difference.from, difference.to)
+    expect later != bad
+    expect ingest_mail([later]).stdout.lines().last()
+      == if difference.is_new {
+        "1 stored, 0 duplicate, 0 refused"
+      } else {
+        "0 stored, 0 duplicate, 1 refused"
+      }
+  })
+}
+
+test "a new refusal doesn't make the store forget an earlier one" with scenarios {
+  with_tool(() => {
+    first = entry("first", 2_147_483_658, "x 2")
+    second = entry("second", 2_147_483_659, "x 4")
+    _ = ingest_mail([entry("a", 10, "x 1"), first, entry("b", 11, "x 3")])
+    _ = ingest_mail([second, entry("c", 12, "x 5")])
+    expect ingest_mail([first, second]).stdout == "0 stored, 0 duplicate, 2 refused\n"
+  })
+}
+
 test "a mail that was still being delivered is stored by the next run" with scenarios {
   with_tool(() => {
     whole = entry("a", 1, "x 1")

@@ -1,5 +1,6 @@
 #!/usr/bin/env python3
 """Runs $PROGRAM on large and long mailboxes that Python's own mail library wrote."""
+import base64
 import mailbox
 import os
 import random
@@ -51,6 +52,18 @@ def check_large_snapshots(record_count):
         assert len(journal.readlines()) == 303
 
 
+def check_huge_mail():
+    # The mail is over 256 MiB, which is where the mbox reader stops unless it's told otherwise.
+    file = snapshot(1, [f"key{n:04} {'x' * 100_000}" for n in range(2_000)])
+    with open("huge.mbox", "wb") as box:
+        box.write(b"From ops@registry.example Thu Jan  7 06:00:00 2027\n")
+        box.write(b"Content-Disposition: attachment\nContent-Transfer-Encoding: base64\n\n")
+        box.write(base64.encodebytes(file))
+    assert os.path.getsize("huge.mbox") > 256 << 20
+    assert run("ingest", "huge", "huge.mbox").endswith(b"1 stored, 0 duplicate, 0 refused\n")
+    assert run("rebuild", "huge") == file
+
+
 def check_long_history(mail_count):
     # The serials go around the circle many times, and each pair of mails arrives swapped.
     files = [snapshot(n * 100_000_007 % 2**32, [f"key{n % 5} {n}"]) for n in range(mail_count)]
@@ -63,4 +76,5 @@ def check_long_history(mail_count):
 
 
 check_large_snapshots(int(os.environ.get("RECORDS", 200_000)))
+check_huge_mail()
 check_long_history(int(os.environ.get("MAILS", 500)))
