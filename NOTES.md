@@ -24,6 +24,8 @@
 ## Other rules
 - A refused mail is recognized by its Message-ID, its Date and its snapshot. A mail with neither
   header can't be told from a later one with the same snapshot.
+- STORE/refused is never written through a symbolic link. If it's one, a run that has a new refusal
+  to save stores nothing, and exits with 2.
 - The mailbox has to be a file, and not a pipe, since it's read twice. It's never changed.
 - If a mailbox has two different snapshots with one serial, the one that arrived first is stored.
 - If the store's last journals are deleted, it just has a shorter history, and `ingest` makes them

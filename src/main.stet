@@ -3,7 +3,6 @@ import cli
 import io
 import ./ingest
 import ./inspect
-import ./refusals
 import ./serials { Serial }
 import ./store
 
@@ -14,8 +13,14 @@ claim never uses files except [
   io.lock,
   io.sync,
   io.save_new,
-  refusals.save,
+  io.Folder.open_to_edit,
+  io.Folder.save,
 ]
+
+// The one file that's ever replaced is the list of refused mail, which has no snapshot's name.
+claim before io.Folder.save(_, name, _, _, _) {
+  name == "refused" and every number: Int { name != store.file_name(number) }
+}
 
 claim never uses io.save_new except [store.Writer.append]
 

@@ -17,8 +17,10 @@ pub fn key(origin: Origin, id: Id) -> Text {
   codec.hex(sha256.sha256("{id.digest}\n{origin.message_id else ""}\n{origin.date else ""}"))
 }
 
+pub const file_name = "refused"
+
 pub fn load(folder: Path) -> Refusals {
-  text = io.read_text("{folder}/refused") catch io.Error { reason: :missing, .. } { "" }
+  text = io.read_text("{folder}/{file_name}") catch io.Error { reason: :missing, .. } { "" }
   var refusals = Refusals()
   for line in text.lines() {
     if line.cut(' ') is (mail_key, some(reason)) { refusals[mail_key] = reason }
@@ -29,5 +31,8 @@ pub fn load(folder: Path) -> Refusals {
 
 // The caller has to hold the store's lock from `load` until now.
 pub fn save(folder: Path, refusals: Refusals) {
-  io.save("{folder}/refused", refusals.map((mail_key, reason) => "{mail_key} {reason}\n").join(""))
+  text = refusals.map((mail_key, reason) => "{mail_key} {reason}\n").join("")
+
+  // A Folder follows no link, so one that leads to the base copy or a journal can't harm it.
+  io.Folder.open_to_edit(folder).save(file_name, text)
 }

@@ -39,6 +39,13 @@ expect_exit 1 "$PROGRAM" ingest db inbox
 expect_text err 'refused mail 3 subject dump-0: serial 0 is older than 1'
 cat db/base db/journal-* | cmp - before
 
+# Saving the list of refused mail doesn't write through a link to the base copy.
+ln -sf base db/refused
+expect_exit 2 "$PROGRAM" ingest db inbox
+expect_text err 'symbolic link'
+cat db/base db/journal-* | cmp - before
+rm db/refused
+
 expect_exit 0 "$PROGRAM" verify db
 expect_text out 'journal-000001: serial 1, 2 records, matches the original'
 
