@@ -66,6 +66,16 @@ pub fn between(before: Snapshot, after: Snapshot) -> Journal? {
   Journal { from: before.serial, to: after.serial, edits }
 }
 
+// Whether every edit is true of `before`: what's added isn't there, what's deleted is, and what's
+// changed is there and different. `apply` doesn't mind if one isn't.
+pub fn Journal.fits(self, before: Snapshot) -> Bool {
+  @edits.all((key, entry) => match entry {
+    :add(_) => not before.records.has(key)
+    :change(rest) => before.records.get(key) is some(previous) and previous != rest
+    :delete => before.records.has(key)
+  })
+}
+
 pub fn Journal.apply(self, take before: Snapshot) -> Snapshot {
   require before.serial == @from
   claim result.serial == @to
@@ -91,6 +101,21 @@ pub fn Journal.apply(self, take before: Snapshot) -> Snapshot {
 // Applying a journal to the snapshot before it reproduces the next one, record for record.
 pub proof fn reproduces_the_next_snapshot(before: Snapshot, after: Snapshot) {
   claim if between(before, after) is some(journal) { journal.apply(before) == after }
+}
+
+// A journal fits a snapshot just when it lists exactly the differences that applying it makes.
+pub proof fn fits_only_if_exact(journal: Journal, before: Snapshot) {
+  require before.serial == journal.from
+  claim if journal.apply(before) returns after {
+    journal.fits(before) == every key: Text {
+      describes(journal.edits.get(key), before.records.get(key), after.records.get(key))
+    }
+  }
+}
+
+// So no journal that this program makes is taken for a damaged one.
+pub proof fn a_new_journal_fits(before: Snapshot, after: Snapshot) {
+  claim if between(before, after) is some(journal) { journal.fits(before) }
 }
 
 const closing = "end of journal"

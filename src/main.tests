@@ -162,6 +162,37 @@ test "verify finds damage that a later journal covers up" with scenarios {
   })
 }
 
+fn tamper(name: Str, from: Str, to: Str) {
+  text = read_file("db/{name}") else panic("there's no such file")
+  expect text.contains(from)
+  write_file("db/{name}", text.replace(from, to))
+}
+
+// Edits to a journal that leave the snapshot that it leads to as it was.
+table Misstatement | from: Str  | to: Str {
+  change_as_add    | "change y" | "add y"
+  add_as_change    | "add z"    | "change z"
+  delete_of_none   | "delete w" | "delete v\ndelete w"
+  change_to_same   | "change y" | "change x 1\nchange y"
+  add_of_same      | "change y" | "add x 1\nchange y"
+}
+
+test "verify finds an edit that's untrue, even if the snapshot comes out right" with scenarios {
+  misstatement = each(Misstatement.all)
+  with_tool(() => {
+    _ = ingest_mail([entry("a", 1, "w 0;x 1;y 2"), entry("b", 2, "x 1;y 3;z 4")])
+    tamper("journal-000001", misstatement.from, misstatement.to)
+
+    reason = "journal-000001 has an edit that doesn't fit the snapshot before it"
+    expect run_command("verify db") == CommandResult {
+      ..failed(3, "the store is damaged: {reason}"),
+      stdout: "base: serial 1, 3 records, matches the original\n",
+    }
+
+    expect run_command("rebuild db") == printed(2, "x 1;y 3;z 4")
+  })
+}
+
 test "refused mail stays refused when its serial comes to look newer" with scenarios {
   with_tool(() => {
     entries = [entry("a", 10, "x 1"), entry("bad", 2_147_483_658, "x 2"), entry("c", 11, "x 3")]

@@ -4,7 +4,7 @@
 // Each file is written once, whole, and after the one before it. So a run that stops anywhere
 // leaves a shorter history, and never a broken one.
 import io
-import ./journals
+import ./journals { Journal }
 import ./serials { is_newer }
 import ./snapshots { Id, Snapshot }
 
@@ -12,6 +12,7 @@ pub table Flaw | message: LogLine {
   missing      | "is missing"
   malformed    | "is malformed"
   misplaced    | "doesn't follow the snapshot before it"
+  misstated    | "has an edit that doesn't fit the snapshot before it"
   mismatched   | "doesn't rebuild to match the original"
 }
 
@@ -62,42 +63,47 @@ fn read_body(folder: Path, number: Int) -> List<u8> {
   reader.read_all()
 }
 
-// Rebuilds the snapshots up to number `last`, shows each to `visit`, and returns the last. None of
-// them is checked against its original.
-fn replay<E>(folder: Path, last: Int, visit: fn(Int, Snapshot) fails E) -> Snapshot {
-  base = read_body(folder, 0)
-  var snapshot = snapshots.parse(base) catch _ { fail Damage { number: 0, flaw: :malformed } }
-  visit(0, snapshot)
+fn read_base(folder: Path) -> Snapshot {
+  body = read_body(folder, 0)
+  snapshots.parse(body) catch _ { fail Damage { number: 0, flaw: :malformed } }
+}
 
-  for number in 1..=last {
-    journal = journals.parse(read_body(folder, number))
-      else fail Damage { number, flaw: :malformed }
-    if journal.from != snapshot.serial { fail Damage { number, flaw: :misplaced } }
-    snapshot = journal.apply(snapshot)
-    visit(number, snapshot)
-  }
-
-  snapshot
+fn read_journal(folder: Path, number: Int, before: Snapshot) -> Journal {
+  journal = journals.parse(read_body(folder, number)) else fail Damage { number, flaw: :malformed }
+  if journal.from != before.serial { fail Damage { number, flaw: :misplaced } }
+  journal
 }
 
 fn check(folder: Path, number: Int, rebuilt: Snapshot) {
   if rebuilt.id() != original_id(folder, number) { fail Damage { number, flaw: :mismatched } }
 }
 
-// Fails unless the result matches the original.
-pub fn rebuild(folder: Path, number: Int) -> Snapshot {
-  snapshot = replay(folder, number, (_, _) => {})
-  check(folder, number, snapshot)
+// Fails unless the result matches the original. Damage on the way that makes no difference to it is
+// passed over, so that as much as possible can be recovered.
+pub fn rebuild(folder: Path, last: Int) -> Snapshot {
+  var snapshot = read_base(folder)
+  for number in 1..=last {
+    snapshot = read_journal(folder, number, snapshot).apply(snapshot)
+  }
+
+  check(folder, last, snapshot)
   snapshot
 }
 
 // Rebuilds every snapshot up to number `last`, and fails at the first that doesn't match its
-// original. `on_match` hears of the ones before that.
+// original, or whose journal doesn't fit. `on_match` hears of the ones before that.
 pub fn verify(folder: Path, last: Int, on_match: fn(Int, Snapshot)) {
-  _ = replay(folder, last, (number, snapshot) => {
+  var snapshot = read_base(folder)
+  for number in 0..=last {
+    if number > 0 {
+      journal = read_journal(folder, number, snapshot)
+      if not journal.fits(snapshot) { fail Damage { number, flaw: :misstated } }
+      snapshot = journal.apply(snapshot)
+    }
+
     check(folder, number, snapshot)
     on_match(number, snapshot)
-  })
+  }
 }
 
 // A store that's open for adding to. It keeps other runs out until it's dropped.
