@@ -28,6 +28,8 @@ fn find(folder: Path, target: Target) -> Int {
         if store.original_id(folder, number).serial == serial { return number }
       }
 
+      // It may only be missing because of damage, which this would report.
+      _ = store.rebuild(folder, last)
       fail NotFound.serial(serial)
     }
   }

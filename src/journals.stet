@@ -134,14 +134,18 @@ pub fn Journal.render(self) -> Text {
   text
 }
 
+// Reads the serials that a journal goes from and to, from its first line.
+pub fn parse_opening(line: Str) -> (Serial, Serial)? {
+  ["journal", from_digits, "to", to_digits] = line.split(' ').list() else return none
+  (try serials.parse(from_digits), try serials.parse(to_digits))
+}
+
 // Returns none if `content` isn't a whole journal.
 pub fn parse(content: [u8]) -> Journal? {
   lines = (try content.utf8()).lines()
   if lines.size < 2 or lines[lines.size - 1] != closing { return none }
 
-  ["journal", from_digits, "to", to_digits] = lines[0].split(' ').list() else return none
-  from = try serials.parse(from_digits)
-  to = try serials.parse(to_digits)
+  (from, to) = try parse_opening(lines[0])
   if serials.compare(to, from) is not :newer { return none }
 
   var edits = Map<Text, Edit>()

@@ -153,12 +153,11 @@ test "verify finds damage that a later journal covers up" with scenarios {
     expect run_command("verify db").exit_code == 0
     write_file("db/journal-000001", (read_file("db/journal-000001") else "").replace("x 2", "x 9"))
 
-    damaged =
-      failed(3, "the store is damaged: journal-000001 doesn't rebuild to match the original")
-    expect run_command("rebuild db --serial 2") == damaged
+    mismatched = damaged("journal-000001 doesn't rebuild to match the original")
+    expect run_command("rebuild db --serial 2") == mismatched
     expect run_command("rebuild db") == printed(3, "x 3")
     expect run_command("verify db")
-      == CommandResult { ..damaged, stdout: "base: serial 1, 1 record, matches the original\n" }
+      == CommandResult { ..mismatched, stdout: "base: serial 1, 1 record, matches the original\n" }
   })
 }
 
@@ -166,6 +165,51 @@ fn tamper(name: Str, from: Str, to: Str) {
   text = read_file("db/{name}") else panic("there's no such file")
   expect text.contains(from)
   write_file("db/{name}", text.replace(from, to))
+}
+
+fn damaged(reason: Str) -> CommandResult { failed(3, "the store is damaged: {reason}") }
+
+// Files that another follows.
+table Earlier | file: Str        | serial: Int {
+  base        | "base"           | 1
+  journal     | "journal-000001" | 2
+}
+
+test "an altered serial in a file's first line is damage to every command" with scenarios {
+  earlier = each(Earlier.all)
+  with_tool(() => {
+    entries = [entry("a", 1, "x 1"), entry("b", 2, "x 2"), entry("c", 3, "x 3")]
+    _ = ingest_mail(entries)
+    tamper(earlier.file, "original {earlier.serial} ", "original 9 ")
+
+    mismatched = damaged("{earlier.file} doesn't rebuild to match the original")
+    expect run_command("verify db").stderr == mismatched.stderr
+    expect run_command("rebuild db --serial {earlier.serial}") == mismatched
+    expect run_command("rebuild db --serial 9") == mismatched
+    expect ingest_mail(entries) == mismatched
+    expect read_file("db/refused") is none
+    expect run_command("rebuild db") == printed(3, "x 3")
+  })
+}
+
+test "an altered serial doesn't make rebuild choose an older snapshot" with scenarios {
+  with_tool(() => {
+    laps = [7, 1_500_000_000, 3_000_000_000, 7, 8]
+    _ = ingest_mail(List.filled_by(laps.size, n => entry("m{n}", laps[n], "x {n}")))
+    tamper("journal-000003", "original 7 ", "original 6 ")
+    expect run_command("rebuild db --serial 7")
+      == damaged("journal-000003 doesn't rebuild to match the original")
+  })
+}
+
+test "a serial that's altered in both places is damage, and not a missing snapshot" with scenarios {
+  with_tool(() => {
+    _ = ingest_mail([entry("a", 1, "x 1"), entry("b", 2, "x 2")])
+    tamper("base", "original 1 ", "original 0 ")
+    tamper("base", "serial 1\n", "serial 0\n")
+    expect run_command("rebuild db --serial 1")
+      == damaged("journal-000001 doesn't follow the snapshot before it")
+  })
 }
 
 // Edits to a journal that leave the snapshot that it leads to as it was.
@@ -183,9 +227,8 @@ test "verify finds an edit that's untrue, even if the snapshot comes out right" 
     _ = ingest_mail([entry("a", 1, "w 0;x 1;y 2"), entry("b", 2, "x 1;y 3;z 4")])
     tamper("journal-000001", misstatement.from, misstatement.to)
 
-    reason = "journal-000001 has an edit that doesn't fit the snapshot before it"
     expect run_command("verify db") == CommandResult {
-      ..failed(3, "the store is damaged: {reason}"),
+      ..damaged("journal-000001 has an edit that doesn't fit the snapshot before it"),
       stdout: "base: serial 1, 3 records, matches the original\n",
     }
 

@@ -52,12 +52,16 @@ pub fn parse_record(line: Str) -> (Str, Str)? {
   (line[..key_size], line[key_size..])
 }
 
+// Reads the serial from a snapshot's first line.
+pub fn parse_opening(line: Str) -> Serial? {
+  serials.parse((try line.strip_prefix(opening)).trim())
+}
+
 pub fn parse(content: [u8]) -> Snapshot {
   text = content.utf8() else fail FormatError.not_utf8
   lines = text.lines()
   first = lines.first() else fail FormatError.bad_serial
-  digits = first.strip_prefix(opening) else fail FormatError.bad_serial
-  serial = serials.parse(digits.trim()) else fail FormatError.bad_serial
+  serial = parse_opening(first) else fail FormatError.bad_serial
 
   var records = Records(), is_closed = false
   for index, line in lines {

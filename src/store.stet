@@ -5,7 +5,7 @@
 // leaves a shorter history, and never a broken one.
 import io
 import ./journals { Journal }
-import ./serials { is_newer }
+import ./serials { Serial, is_newer }
 import ./snapshots { Id, Snapshot }
 
 pub table Flaw | message: LogLine {
@@ -56,7 +56,21 @@ fn open_file(folder: Path, number: Int) -> (Id, io.Reader) {
   (original, reader)
 }
 
-pub fn original_id(folder: Path, number: Int) -> Id { open_file(folder, number).0 }
+// The serial that a file's second line says it holds or leads to.
+fn body_serial(number: Int, line: [u8]) -> Serial? {
+  text = try line.utf8()
+  if number == 0 { snapshots.parse_opening(text) } else { journals.parse_opening(text)?.1 }
+}
+
+// Reads a file's header. Snapshots are looked up by that without being rebuilt, so this fails if
+// the next line has a different serial.
+pub fn original_id(folder: Path, number: Int) -> Id {
+  var (original, reader) = open_file(folder, number)
+  line = reader.read_line() else fail Damage { number, flaw: :malformed }
+  serial = body_serial(number, line) else fail Damage { number, flaw: :malformed }
+  if serial != original.serial { fail Damage { number, flaw: :mismatched } }
+  original
+}
 
 fn read_body(folder: Path, number: Int) -> List<u8> {
   (_, reader) = open_file(folder, number)
