@@ -28,6 +28,9 @@
   to save stores nothing, and exits with 2.
 - The mailbox has to be a file, and not a pipe, since it's read twice. It's never changed.
 - If a mailbox has two different snapshots with one serial, the one that arrived first is stored.
+- Only `verify` checks the whole store. `rebuild` passes over damage that doesn't affect the snapshot
+  that it prints. `ingest` checks the latest snapshot, the serial of each, and any stored one whose
+  serial comes in a new mail with what seem to be other records.
 - If the store's last journals are deleted, it just has a shorter history, and `ingest` makes them
   again from the mail. A file that's missing before the last is damage.
 - If standard output can't be written, `ingest` and `verify` exit with 101. A closed pipe ends any

@@ -23,12 +23,14 @@ pub MailboxChanged is Shown {
 data Arrival { id: Id, origin: Origin, offset: Size, index: Size }
 
 // What the first reading has found so far. The queue's tickets are indexes in `accepted`, and
-// `known` has the snapshots that are stored or accepted.
+// `known` has the snapshots that are stored or accepted. `offered` has each serial that the queue
+// was asked about.
 data Survey {
   queue: Queue,
   known: Set<Id>,
   refusals: Refusals,
   accepted: List<Arrival> = [],
+  offered: Set<Serial> = Set(),
   totals: Totals = Totals {},
 }
 
@@ -38,7 +40,10 @@ pub fn run(folder: Path, mailbox_path: Path) -> Totals {
   earlier_refusals = refusals.load(folder)
   survey = survey_mailbox(mailbox, writer, earlier_refusals)
 
-  // This comes first, since a new snapshot may make a refused one look newer.
+  // If a stored digest is damaged, that snapshot's own mail looks like another with its serial.
+  writer.check_history(survey.offered)
+
+  // This comes before the snapshots, since a new one may make a refused one look newer.
   if survey.refusals != earlier_refusals { refusals.save(folder, survey.refusals) }
 
   var totals = survey.totals
@@ -92,13 +97,20 @@ fn Survey.read_mail(edit self, message: [u8], origin: Origin, offset: Size) {
 }
 
 fn Survey.consider(edit self, take arrival: Arrival) {
-  serial = arrival.id.serial
   mail_key = refusals.key(arrival.origin, arrival.id)
   if @known.has(arrival.id) {
     @totals.duplicates += 1
   } else if @refusals.get(mail_key) is some(reason) {
     @refuse(arrival.origin, "as before, {system.unquoted_line(reason)}")
-  } else if @queue.offer(Waiting { serial, ticket: @accepted.size }) is some(refusal) {
+  } else {
+    @offer(arrival, mail_key)
+  }
+}
+
+fn Survey.offer(edit self, take arrival: Arrival, mail_key: Str) {
+  serial = arrival.id.serial
+  @offered.add(serial)
+  if @queue.offer(Waiting { serial, ticket: @accepted.size }) is some(refusal) {
     reason = explain(serial, refusal)
     @refusals[mail_key] = reason.unquoted()
     @refuse(arrival.origin, reason)

@@ -212,6 +212,45 @@ test "a serial that's altered in both places is damage, and not a missing snapsh
   })
 }
 
+test "an altered digest doesn't get a stored mail refused, or stored again" with scenarios {
+  // From the second of these, the base copy's serial looks newer.
+  latest = each(1_500_000_001, 3_000_000_000)
+  with_tool(() => {
+    entries = [entry("a", 1, "x 1"), entry("b", 1_500_000_000, "x 2"), entry("c", latest, "x 3")]
+    _ = ingest_mail(entries)
+    tamper("base", "sha256 ", "sha256 0")
+    before = stored_files()
+
+    result = ingest_mail(entries)
+    expect result.exit_code == 3
+    expect result.stderr.ends_with(damaged("base doesn't rebuild to match the original").stderr)
+    expect stored_files() == before and read_file("db/refused") is none
+  })
+}
+
+test "whichever byte is damaged, a command is right or reports damage" with scenarios {
+  with_tool(() => {
+    entries = [entry("a", 1, "x 1;y 1"), entry("b", 3, "x 2;z 2"), entry("c", 5, "x 3;z 2")]
+    _ = ingest_mail(entries)
+    commands = ["ingest db mail", "verify db", "rebuild db --serial 1", "rebuild db --serial 3"]
+    expected = commands.map(command => run_command(command))
+
+    name = store.file_name(each(0..3))
+    whole = (read_file("db/{name}") else panic("it was stored")).into_bytes()
+    for index in 0..whole.size {
+      var content = copy whole
+      content[index] ^= 1
+      write_file("db/{name}", content)
+      before = stored_files()
+
+      results = commands.map(command => run_command(command))
+      for at, result in results { expect result == expected[at] or result.exit_code == 3 }
+      expect results[1].exit_code == 3
+      expect stored_files() == before and read_file("db/refused") is none
+    }
+  })
+}
+
 // Edits to a journal that leave the snapshot that it leads to as it was.
 table Misstatement | from: Str  | to: Str {
   change_as_add    | "change y" | "add y"

@@ -92,12 +92,13 @@ fn check(folder: Path, number: Int, rebuilt: Snapshot) {
   if rebuilt.id() != original_id(folder, number) { fail Damage { number, flaw: :mismatched } }
 }
 
-// Fails unless the result matches the original. Damage on the way that makes no difference to it is
-// passed over, so that as much as possible can be recovered.
-pub fn rebuild(folder: Path, last: Int) -> Snapshot {
+// Fails unless the result matches the original, and so do the earlier snapshots whose numbers are
+// in `also`. Other damage on the way is passed over, so that as much as possible can be recovered.
+pub fn rebuild(folder: Path, last: Int, also: Set<Int> = Set()) -> Snapshot {
   var snapshot = read_base(folder)
-  for number in 1..=last {
-    snapshot = read_journal(folder, number, snapshot).apply(snapshot)
+  for previous in 0..last {
+    if also.has(previous) { check(folder, previous, snapshot) }
+    snapshot = read_journal(folder, previous + 1, snapshot).apply(snapshot)
   }
 
   check(folder, last, snapshot)
@@ -141,6 +142,17 @@ pub fn Writer.open(take folder: Path) -> Writer {
   var history = List<Id>()
   for number in 0..=last { history.push(original_id(folder, number)) }
   Writer { folder, lock, history, latest }
+}
+
+// `open` only checks the latest snapshot against its original, since checking them all is slow.
+// This checks the earlier ones that have these serials.
+pub fn Writer.check_history(self, doubted: Set<Serial>) {
+  var numbers = Set<Int>()
+  for number in 0..@history.size - 1 {
+    if doubted.has(@history[number].serial) { numbers.add(number) }
+  }
+
+  if numbers.keys().max() is some(last) { _ = rebuild(@folder, last, also: numbers) }
 }
 
 // Saves the base copy or the next journal, and returns its number.
