@@ -14,6 +14,23 @@ pub type Queue { pub readonly stored: Serial?, pub readonly waiting: List<Waitin
 
 pub fn Queue.new(stored: Serial?) -> Queue { Queue { stored, waiting: [] } }
 
+spec fn Queue.newest(self) -> Serial? { @waiting.last()?.serial else @stored }
+
+spec fn follows(serial: Serial, before: Serial?) -> Bool {
+  if before is some(other) { is_newer(serial, other) } else { true }
+}
+
+spec fn all_newer(waiting: [Waiting], serial: Serial) -> Bool {
+  every later in waiting { is_newer(later.serial, serial) }
+}
+
+// Whether a stored or waiting snapshot has this serial, and all those after it are still newer.
+spec fn has_on_this_lap(queue: Queue, serial: Serial) -> Bool {
+  (queue.stored == serial and all_newer(queue.waiting, serial)) or any at in 0..queue.waiting.size {
+    queue.waiting[at].serial == serial and all_newer(queue.waiting[at + 1..], serial)
+  }
+}
+
 // The serial that would come just before a snapshot that was inserted at `place`.
 fn Queue.serial_before(self, place: Size) -> Serial? {
   require place <= @waiting.size
@@ -34,7 +51,7 @@ pub fn Queue.offer(edit self, arrival: Waiting) -> Refusal? {
   }
 
   // Mail that arrives in order is always accepted, and stays in order.
-  claim if ((old @waiting).last()?.serial else @stored) is some(newest) {
+  claim if (old self).newest() is some(newest) {
     if is_newer(arrival.serial, newest) { result is none and @waiting == old @waiting + [arrival] }
   } else {
     result is none
@@ -45,18 +62,41 @@ pub fn Queue.offer(edit self, arrival: Waiting) -> Refusal? {
     any earlier in old @waiting { is_newer(arrival.serial, earlier.serial) }
   }
 
-  // A refusal gives a true reason.
+  // A refusal names a snapshot that's stored or waiting, and that really is in the way.
   claim match result {
     none => true
-    some(:older_than(other)) => @stored == other and is_newer(other, arrival.serial)
-    some(:ambiguous_with(other)) => are_opposite(arrival.serial, other)
-    some(:same_as(other)) => arrival.serial == other
+    some(:older_than(other)) => {
+      @stored == other and is_newer(other, arrival.serial) and all_newer(@waiting, arrival.serial)
+    }
+    some(:ambiguous_with(other)) => @newest() == other and are_opposite(arrival.serial, other)
+    some(:same_as(other)) => arrival.serial == other and has_on_this_lap(self, other)
+  }
+
+  // A serial that's half of the circle from the newest is always refused, and so is a repeat.
+  claim if (old self).newest() is some(newest) and are_opposite(arrival.serial, newest) {
+    result == :ambiguous_with(newest)
+  }
+
+  claim if has_on_this_lap(old self, arrival.serial) { result == :same_as(arrival.serial) }
+
+  // Late mail is never refused if it fits between the stored snapshot and the waiting ones.
+  claim if all_newer(old @waiting, arrival.serial) and follows(arrival.serial, @stored) {
+    result is none and @waiting == [arrival] + old @waiting
+  }
+
+  // The others keep their order, and it only goes ahead of those that are newer than it.
+  claim if result is none {
+    any at in 0..@waiting.size {
+      @waiting[at] == arrival
+        and @waiting.without(at) == old @waiting
+        and all_newer(@waiting[at + 1..], arrival.serial)
+    }
   }
 
   var place: Size = @waiting.size
   while @serial_before(place) is some(other) {
-    // The snapshot that was just passed is newer, so it can follow this one.
-    invariant place == @waiting.size or is_newer(@waiting[place].serial, arrival.serial)
+    // The snapshots that were passed are newer, so they can follow this one.
+    invariant every i in place..@waiting.size { is_newer(@waiting[i].serial, arrival.serial) }
 
     match serials.compare(arrival.serial, other) {
       :newer => break
