@@ -1,6 +1,7 @@
 // The difference between one snapshot and the next.
 import ./serials { Serial, is_newer }
-import ./snapshots { Records, Snapshot }
+import ./snapshots { Snapshot, is_key, is_record }
+import ./text_lines { joined }
 
 // An addition or a change holds the new record's line after its key.
 pub type Edit = add(Text) | change(Text) | delete
@@ -12,6 +13,14 @@ pub type Journal {
 }
   // No journal goes backwards, stands still or is ambiguous.
   claim is_newer(@to, @from)
+  claim every key, entry in @edits { is_writable(key, entry) }
+
+spec fn is_writable(key: [u8], entry: Edit) -> Bool {
+  match entry {
+    :add(rest) | :change(rest) => is_record(key, rest)
+    :delete => is_key(key)
+  }
+}
 
 // What a journal should say about a record that goes from `was` to `now`.
 spec fn describes(entry: Edit?, was: Text?, now: Text?) -> Bool {
@@ -87,15 +96,15 @@ pub fn Journal.apply(self, take before: Snapshot) -> Snapshot {
     }
   }
 
-  var records = take before.records
   for key, entry in @edits {
     match entry {
-      :add(rest) | :change(rest) => records[key] = rest
-      :delete => records.swap_remove(key)
+      :add(rest) | :change(rest) => before.put(key, rest)
+      :delete => before.remove(key)
     }
   }
 
-  Snapshot { serial: @to, records }
+  before.serial = @to
+  before
 }
 
 // Applying a journal to the snapshot before it reproduces the next one, record for record.
@@ -120,9 +129,34 @@ pub proof fn a_new_journal_fits(before: Snapshot, after: Snapshot) {
 
 const closing = "end of journal"
 
+spec fn opening_line(from: Serial, to: Serial) -> List<u8> { "journal {from} to {to}".bytes }
+
+spec fn edit_line(key: [u8], entry: Edit?) -> List<u8> {
+  match entry {
+    some(:add(rest)) => "add " + key + rest
+    some(:change(rest)) => "change " + key + rest
+    else => "delete " + key
+  }
+}
+
+spec fn Journal.sorted_keys(self) -> [Text] { @edits.entry_list().map(entry => entry.key).sorted() }
+
+// The lines of a journal's text.
+pub spec fn Journal.lines(self) -> [List<u8>] {
+  [opening_line(@from, @to)]
+    + @sorted_keys().map(key => edit_line(key, @edits.get(key)))
+    + [closing.bytes]
+}
+
 pub fn Journal.render(self) -> Text {
+  claim result == joined(@lines())
+
   var text = "journal {@from} to {@to}\n"
-  for key in @edits.keys().sorted() {
+  keys = @edits.keys().sorted()
+  prove keys == @sorted_keys()
+  for index, key in keys {
+    invariant text == joined(@lines()[..index + 1])
+
     text.add(match @edits[key] {
       :add(rest) => "add {key}{rest}\n"
       :change(rest) => "change {key}{rest}\n"
@@ -136,20 +170,41 @@ pub fn Journal.render(self) -> Text {
 
 // Reads the serials that a journal goes from and to, from its first line.
 pub fn parse_opening(line: Str) -> (Serial, Serial)? {
+  claim every from: Serial {
+    every to: Serial {
+      if line == opening_line(from, to) { result == (from, to) }
+    }
+  }
+
   ["journal", from_digits, "to", to_digits] = line.split(' ').list() else return none
   (try serials.parse(from_digits), try serials.parse(to_digits))
 }
 
 // Returns none if `content` isn't a whole journal.
-pub fn parse(content: [u8]) -> Journal? {
-  lines = (try content.utf8()).lines()
+pub fn parse(content: [u8]) -> Journal? { parse_lines((try content.utf8()).lines()) }
+
+fn parse_lines(lines: [Str]) -> Journal? {
+  proved require every line in lines { not line.has('\n') }
+  claim every journal: Journal {
+    if lines == journal.lines() { result == journal }
+  }
+
   if lines.size < 2 or lines[lines.size - 1] != closing { return none }
 
   (from, to) = try parse_opening(lines[0])
   if serials.compare(to, from) is not :newer { return none }
 
   var edits = Map<Text, Edit>()
-  for line in lines[1..lines.size - 1] {
+  for index, line in lines[1..lines.size - 1] {
+    invariant every journal: Journal {
+      if lines == journal.lines() {
+        every key: Text {
+          edits.get(key)
+            == if journal.sorted_keys()[..index].has(key) { journal.edits.get(key) } else { none }
+        }
+      }
+    }
+
     (key, entry) = try parse_edit(line)
     if edits.put(key, entry) is not none { return none }
   }
@@ -158,6 +213,16 @@ pub fn parse(content: [u8]) -> Journal? {
 }
 
 fn parse_edit(line: Str) -> (Str, Edit)? {
+  proved require not line.has('\n')
+  claim if result is some((key, entry)) { is_writable(key, entry) }
+  claim every key: Text {
+    every entry: Edit {
+      if is_writable(key, entry) and line == edit_line(key, entry) {
+        result is some((found_key, found)) and found_key == key and found == entry
+      }
+    }
+  }
+
   (verb, record) = line.cut(' ')
   (key, rest) = try snapshots.parse_record(try record)
   match verb {
@@ -166,4 +231,11 @@ fn parse_edit(line: Str) -> (Str, Edit)? {
     "delete" if rest.is_empty() => (key, :delete)
     else => none
   }
+}
+
+// A journal's text always reads back as the same journal.
+pub proof fn reads_back(journal: Journal) {
+  claim parse(journal.render()) == journal
+
+  text_lines.splits_back(journal.lines())
 }

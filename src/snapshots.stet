@@ -7,7 +7,27 @@ import ./serials { Serial }
 // so that the two together are the line exactly as it was sent.
 pub type Records = Map<Text, Text>
 
-pub data Snapshot { serial: Serial, records: Records }
+pub type Snapshot { pub serial: Serial, pub readonly records: Records }
+  claim every key, rest in @records { is_record(key, rest) }
+
+pub spec fn is_key(key: [u8]) -> Bool {
+  key.size > 0 and every c in key { c != ' ' and c != '\t' and c != '\r' and c != '\n' }
+}
+
+// Whether these can be written as one line, and told apart again.
+pub spec fn is_record(key: [u8], rest: [u8]) -> Bool {
+  is_key(key)
+    and (rest.size == 0 or rest[0] == ' ' or rest[0] == '\t')
+    and every c in rest { c != '\r' and c != '\n' }
+}
+
+pub fn Snapshot.put(edit self, key: Str, rest: Str) {
+  proved require is_record(key, rest)
+
+  @records[key] = rest
+}
+
+pub fn Snapshot.remove(edit self, key: Str) { @records.swap_remove(key) }
 
 // A serial alone doesn't identify a snapshot, since it comes around again.
 pub data Id { serial: Serial, digest: Text }
@@ -47,6 +67,9 @@ pub fn is_snapshot(content: [u8]) -> Bool {
 
 // Splits a record's line into its key and the rest.
 pub fn parse_record(line: Str) -> (Str, Str)? {
+  proved require not line.has('\n')
+  claim if result is some((key, rest)) { is_record(key, rest) and line == key + rest }
+
   key_size = line.bytes.find_in(blanks) else line.size
   if key_size == 0 or line.has('\r') { return none }
   (line[..key_size], line[key_size..])

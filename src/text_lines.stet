@@ -1,0 +1,19 @@
+// What the proofs about the text formats need to know of lines.
+
+spec fn is_one_line(line: [u8]) -> Bool {
+  every c in line { c != '\r' and c != '\n' }
+}
+
+// The text that has these lines.
+pub spec fn joined(lines: [List<u8>]) -> [u8] { lines.flat_map(line => line + "\n") }
+
+pub proof fn splits_back(lines: [List<u8>]) {
+  require every line in lines { is_one_line(line) }
+  claim joined(lines).line_list() == lines
+
+  if lines.size > 0 {
+    splits_back(lines[1..])
+    prove joined(lines) == lines[0] + "\n" + joined(lines[1..])
+    prove joined(lines).find_or_end('\n') == lines[0].size
+  }
+}
