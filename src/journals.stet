@@ -223,11 +223,11 @@ fn parse_edit(line: Str) -> (Str, Edit)? {
     }
   }
 
-  (verb, record) = line.cut(' ')
-  (key, rest) = try snapshots.parse_record(try record)
+  (verb, some(record)) = line.cut(' ') else return none
+  (key, rest) = try snapshots.parse_record(record)
   match verb {
-    "add" => (key, :add(rest))
-    "change" => (key, :change(rest))
+    "add" if snapshots.can_be_record(record) => (key, :add(rest))
+    "change" if snapshots.can_be_record(record) => (key, :change(rest))
     "delete" if rest.is_empty() => (key, :delete)
     else => none
   }

@@ -32,7 +32,7 @@ test "a journal that's cut short anywhere isn't read" {
 test "a malformed journal isn't read" {
   expect parse("journal 1 to 2\nend of journal\n") is not none
   expect parse("journal {each("2 to 1", "1 to 1", "1 to", "1 to x")}\nend of journal\n") is none
-  for edits in ["add", "move a 1", "delete a 1", "add a 1\ndelete a"] {
+  for edits in ["add", "move a 1", "delete a 1", "add a 1\ndelete a", "add end of snapshot"] {
     expect parse("journal 1 to 2\n{edits}\nend of journal\n") is none
   }
 }
@@ -61,4 +61,10 @@ test "a record that looks like the journal's last line is still a record" {
   after = snapshot(2, "end of journal")
   written = between(before, after) else panic("2 is newer")
   expect parse(written.render()) == written
+}
+
+test "a key that looks blank can be deleted, but can't be a whole record" {
+  written = between(snapshot(1, "\u{a0} 1"), snapshot(2, "")) else panic("2 is newer")
+  expect written.edits.size == 1 and parse(written.render()) == written
+  expect parse("journal 1 to 2\n{each("add", "change")} \u{a0}\nend of journal\n") is none
 }

@@ -2,6 +2,7 @@
 import codec
 import sha256
 import ./serials { Serial }
+import ./text_lines { joined }
 
 // Each record's key, with the rest of its line. The rest includes the space or tab after the key,
 // so that the two together are the line exactly as it was sent.
@@ -15,10 +16,19 @@ pub spec fn is_key(key: [u8]) -> Bool {
 }
 
 // Whether these can be written as one line, and told apart again.
-pub spec fn is_record(key: [u8], rest: [u8]) -> Bool {
+pub spec fn is_split_line(key: [u8], rest: [u8]) -> Bool {
   is_key(key)
     and (rest.size == 0 or rest[0] == ' ' or rest[0] == '\t')
     and every c in rest { c != '\r' and c != '\n' }
+}
+
+// A line that's blank, or that closes a snapshot, wouldn't be read as a record.
+pub spec fn is_record_text(line: [u8]) -> Bool {
+  line != closing and not every n in utf8_chars(line) { is_blank_char(n) }
+}
+
+pub spec fn is_record(key: [u8], rest: [u8]) -> Bool {
+  is_split_line(key, rest) and is_record_text(key + rest)
 }
 
 pub fn Snapshot.put(edit self, key: Str, rest: Str) {
@@ -65,10 +75,23 @@ pub fn is_snapshot(content: [u8]) -> Bool {
   (content.strip_prefix("\u{feff}") else content).starts_with(opening)
 }
 
+pub fn can_be_record(line: Str) -> Bool {
+  claim result == is_record_text(line)
+
+  line != closing and not line.is_blank()
+}
+
 // Splits a record's line into its key and the rest.
 pub fn parse_record(line: Str) -> (Str, Str)? {
   proved require not line.has('\n')
-  claim if result is some((key, rest)) { is_record(key, rest) and line == key + rest }
+  claim if result is some((key, rest)) { is_split_line(key, rest) and line == key + rest }
+  claim every key: Text {
+    every rest: Text {
+      if is_split_line(key, rest) and line == key + rest {
+        result is some((found_key, found_rest)) and found_key == key and found_rest == rest
+      }
+    }
+  }
 
   key_size = line.bytes.find_in(blanks) else line.size
   if key_size == 0 or line.has('\r') { return none }
@@ -77,17 +100,43 @@ pub fn parse_record(line: Str) -> (Str, Str)? {
 
 // Reads the serial from a snapshot's first line.
 pub fn parse_opening(line: Str) -> Serial? {
+  claim every serial: Serial {
+    if line == opening_line(serial) { result == serial }
+  }
+
   serials.parse((try line.strip_prefix(opening)).trim())
 }
 
 pub fn parse(content: [u8]) -> Snapshot {
   text = content.utf8() else fail FormatError.not_utf8
-  lines = text.lines()
+  parse_lines(text.lines())
+}
+
+fn parse_lines(lines: [Str]) -> Snapshot {
+  proved require every line in lines { not line.has('\n') }
+  claim every snapshot: Snapshot {
+    if lines == snapshot.lines() { succeeds and result == snapshot }
+  }
+
   first = lines.first() else fail FormatError.bad_serial
   serial = parse_opening(first) else fail FormatError.bad_serial
 
   var records = Records(), is_closed = false
   for index, line in lines {
+    invariant every key, rest in records { is_record(key, rest) }
+    invariant every snapshot: Snapshot {
+      if lines == snapshot.lines() {
+        is_closed == (index == lines.size) and every key: Text {
+          records.get(key)
+            == if snapshot.sorted_keys()[..(index - 1).clamp(0, lines.size - 2)].has(key) {
+              snapshot.records.get(key)
+            } else {
+              none
+            }
+        }
+      }
+    }
+
     if index == 0 or line.is_blank() { continue }
     line_number = index + 1
     if is_closed { fail FormatError.text_after_end(line_number) }
@@ -104,10 +153,34 @@ pub fn parse(content: [u8]) -> Snapshot {
   Snapshot { serial, records }
 }
 
+spec fn opening_line(serial: Serial) -> List<u8> { "serial {serial}".bytes }
+
+spec fn record_line(key: [u8], rest: Text?) -> List<u8> { key + (rest else "") }
+
+spec fn Snapshot.sorted_keys(self) -> [Text] {
+  @records.entry_list().map(entry => entry.key).sorted()
+}
+
+// The lines of a snapshot's text.
+pub spec fn Snapshot.lines(self) -> [List<u8>] {
+  [opening_line(@serial)]
+    + @sorted_keys().map(key => record_line(key, @records.get(key)))
+    + [closing.bytes]
+}
+
 // Records are sorted by key, so snapshots with the same serial and records have the same text.
 pub fn Snapshot.render(self) -> Text {
+  claim result == joined(@lines())
+
   var text = "{opening}{@serial}\n"
-  for key in @records.keys().sorted() { text.add("{key}{@records[key]}\n") }
+  keys = @records.keys().sorted()
+  prove keys == @sorted_keys()
+  for index, key in keys {
+    invariant text == joined(@lines()[..index + 1])
+
+    text.add("{key}{@records[key]}\n")
+  }
+
   text.add("{closing}\n")
   text
 }
@@ -116,4 +189,20 @@ pub fn Snapshot.id(self) -> Id {
   claim result.serial == @serial
 
   Id { serial: @serial, digest: codec.hex(sha256.sha256(@render())) }
+}
+
+// A snapshot's text always reads back as the same snapshot.
+pub proof fn reads_back(snapshot: Snapshot) {
+  claim parse(snapshot.render()) == snapshot
+
+  text_lines.splits_back(snapshot.lines())
+}
+
+// The order in which the records came makes no difference to the text, and so none to the digest.
+pub proof fn order_is_ignored(a: Snapshot, b: Snapshot) {
+  require a == b
+  claim a.lines() == b.lines()
+  claim a.id() == b.id()
+
+  same_members_sorted(a.sorted_keys(), b.sorted_keys(), (x, y) => x < y)
 }
