@@ -133,6 +133,8 @@ table explain(serial: Serial, refusal: Refusal) -> LogLine {
 
 // Returns none unless the mailbox still has the same snapshot in the same place.
 fn read_again(mailbox: Mailbox, arrival: Arrival) -> Snapshot? {
+  claim if succeeds and result is some(snapshot) { arrival.id.identifies(snapshot) }
+
   message = try mailbox.message_at(arrival.offset)
   files = mail.snapshot_files(message) catch _ { return none }
   snapshot = snapshots.parse(try files.get(arrival.index)) catch _ { return none }

@@ -239,3 +239,31 @@ pub proof fn reads_back(journal: Journal) {
 
   text_lines.splits_back(journal.lines())
 }
+
+// What's read back from a journal's text fits the snapshot before it, and reproduces the next one.
+pub proof fn text_reproduces_the_next_snapshot(
+  before: Snapshot,
+  after: Snapshot,
+  written: Journal,
+) {
+  require between(before, after) == written
+  claim parse(written.render()) is some(journal)
+    and journal.from == before.serial
+    and journal.fits(before)
+    and journal.apply(before) == after
+
+  reads_back(written)
+  if parse(written.render()) is some(journal) {
+    prove every key: Text { journal.edits.get(key) == written.edits.get(key) }
+    exact_journal_reproduces(journal, before, after)
+  }
+}
+
+proof fn exact_journal_reproduces(journal: Journal, before: Snapshot, after: Snapshot) {
+  require journal.from == before.serial and journal.to == after.serial
+  require every key: Text {
+    describes(journal.edits.get(key), before.records.get(key), after.records.get(key))
+  }
+
+  claim journal.fits(before) and journal.apply(before) == after
+}

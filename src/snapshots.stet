@@ -185,8 +185,15 @@ pub fn Snapshot.render(self) -> Text {
   text
 }
 
+// Whether this has the snapshot's serial, and the SHA-256 of its text.
+pub spec fn Id.identifies(self, snapshot: Snapshot) -> Bool {
+  @serial == snapshot.serial
+    and is_key(@digest)
+    and @digest == codec.hex_of(sha256.sha256_of(joined(snapshot.lines())))
+}
+
 pub fn Snapshot.id(self) -> Id {
-  claim result.serial == @serial
+  claim result.identifies(self)
 
   Id { serial: @serial, digest: codec.hex(sha256.sha256(@render())) }
 }

@@ -7,6 +7,7 @@ import io
 import ./journals { Journal }
 import ./serials { Serial, is_newer }
 import ./snapshots { Id, Snapshot }
+import ./store_files { body_serial, file_text, parse_header, stores }
 
 pub table Flaw | message: LogLine {
   missing      | "is missing"
@@ -26,6 +27,8 @@ pub fn file_name(number: Int) -> Text {
   if number == 0 { "base" } else { "journal-{number.zero_pad(6)}" }
 }
 
+fn file_path(folder: Path, number: Int) -> Path { "{folder}/{file_name(number)}" }
+
 fn number_of(name: Str) -> u32? {
   if name == "base" { return 0 }
   number = try u32.of(try (try name.strip_prefix("journal-")).parse_digits(10))
@@ -37,29 +40,15 @@ pub fn last_number(folder: Path) -> Int? {
   Int(try io.list_names(folder).filter_map(name => number_of(name)).max())
 }
 
-// Every file begins with a line that identifies the snapshot as it was in the mail.
-fn header(original: Id) -> Text { "original {original.serial} sha256 {original.digest}\n" }
-
-fn parse_header(line: [u8]) -> Id? {
-  ["original", digits, "sha256", digest] = (try line.utf8()).split(' ').list() else return none
-  Id { serial: try serials.parse(digits), digest }
-}
-
 // Returns a file's header, and a reader for the rest of it.
 fn open_file(folder: Path, number: Int) -> (Id, io.Reader) {
-  var reader = io.reader("{folder}/{file_name(number)}") catch io.Error { reason: :missing, .. } {
+  var reader = io.reader(file_path(folder, number)) catch io.Error { reason: :missing, .. } {
     fail Damage { number, flaw: :missing }
   }
 
   line = reader.read_line() else fail Damage { number, flaw: :malformed }
   original = parse_header(line) else fail Damage { number, flaw: :malformed }
   (original, reader)
-}
-
-// The serial that a file's second line says it holds or leads to.
-fn body_serial(number: Int, line: [u8]) -> Serial? {
-  text = try line.utf8()
-  if number == 0 { snapshots.parse_opening(text) } else { journals.parse_opening(text)?.1 }
 }
 
 // Reads a file's header. Snapshots are looked up by that without being rebuilt, so this fails if
@@ -128,6 +117,8 @@ pub type Writer {
   pub readonly history: List<Id>,
   pub readonly latest: Snapshot?,
 }
+  // So the first file is a base copy, and every other is a journal.
+  claim (@latest is none) == @history.is_empty()
 
 // Creates the folder if it's missing.
 pub fn Writer.open(take folder: Path) -> Writer {
@@ -158,17 +149,23 @@ pub fn Writer.check_history(self, doubted: Set<Serial>) {
 // Saves the base copy or the next journal, and returns its number.
 pub fn Writer.append(edit self, take snapshot: Snapshot, take id: Id) -> Int {
   proved require if @latest is some(latest) { is_newer(snapshot.serial, latest.serial) }
+  proved require id.identifies(snapshot)
   claim if succeeds {
-    @latest is some(latest) and latest.serial == (old snapshot).serial
+    identical(@latest, some(old snapshot))
+      and @history == old @history + [old id]
+      and result == old @history.size
   }
 
-  body = match @latest {
-    none => snapshot.render()
-    some(latest) => (journals.between(latest, snapshot) else panic("it has to be newer")).render()
+  // It saves one file, under the next name, and that file reads back as this snapshot.
+  claim before io.save_new(path, content, _) {
+    path == file_path(old @folder, old @history.size) and stores(content, old @latest, old snapshot)
   }
+
+  claim if succeeds { io.save_new returned _ }
+  claim io.save_new.calls.size <= 1
 
   number = @history.size
-  io.save_new("{@folder}/{file_name(number)}", header(id) + body)
+  io.save_new(file_path(@folder, number), file_text(@latest, snapshot, id))
   @history.push(id)
   @latest = snapshot
   number
