@@ -2,7 +2,9 @@
 // never changes once it's there.
 import io
 import ./serials { Serial }
+import ./snapshots { Snapshot }
 import ./store
+import ./text_lines { joined }
 
 pub type Target = latest | serial(Serial) | journal(u32)
 
@@ -36,14 +38,29 @@ fn find(folder: Path, target: Target) -> Int {
 }
 
 pub fn rebuild(folder: Path, target: Target) {
+  // It prints nothing but the snapshot that was found, and only once that has matched its original.
+  claim before io.with_stdout(_) { store.rebuild returned _ }
+  claim if succeeds {
+    any find(_, _) returned number {
+      any store.rebuild(_, _, _) returned snapshot {
+        store.matches_original(folder, number, snapshot)
+          and io.printed() == joined(snapshot.lines())
+      }
+    }
+  }
+
   text = store.rebuild(folder, find(folder, target)).render()
   io.with_stdout(add => add(text))
 }
 
 pub fn verify(folder: Path) {
-  store.verify(folder, find(folder, :latest), (number, snapshot) => {
-    name = store.file_name(number)
-    records = snapshot.records.size.with_noun("record", "records")
-    Console.print("{name}: serial {snapshot.serial}, {records}, matches the original")
-  })
+  claim before report_match(number, snapshot) { store.matches_original(folder, number, snapshot) }
+
+  store.verify(folder, find(folder, :latest), (number, snapshot) => report_match(number, snapshot))
+}
+
+fn report_match(number: Int, snapshot: Snapshot) {
+  name = store.file_name(number)
+  records = snapshot.records.size.with_noun("record", "records")
+  Console.print("{name}: serial {snapshot.serial}, {records}, matches the original")
 }

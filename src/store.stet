@@ -35,6 +35,9 @@ fn number_of(name: Str) -> u32? {
   if name == file_name(number) { number } else { none }
 }
 
+// No two snapshots share a file, and each file is found again by its name.
+pub proof fn names_read_back(number: u32) { claim number_of(file_name(number)) == number }
+
 // Goes by the highest number, so that a file that's missing below it is noticed and not replaced.
 pub fn last_number(folder: Path) -> Int? {
   Int(try io.list_names(folder).filter_map(name => number_of(name)).max())
@@ -42,6 +45,12 @@ pub fn last_number(folder: Path) -> Int? {
 
 // Returns a file's header, and a reader for the rest of it.
 fn open_file(folder: Path, number: Int) -> (Id, io.Reader) {
+  claim before io.reader(path) { path == file_path(folder, number) }
+  claim io.Reader.read_line.calls.size <= 1
+  claim if succeeds {
+    any io.Reader.read_line(_, _) returned some(line) { parse_header(line) == result.0 }
+  }
+
   var reader = io.reader(file_path(folder, number)) catch io.Error { reason: :missing, .. } {
     fail Damage { number, flaw: :missing }
   }
@@ -54,6 +63,12 @@ fn open_file(folder: Path, number: Int) -> (Id, io.Reader) {
 // Reads a file's header. Snapshots are looked up by that without being rebuilt, so this fails if
 // the next line has a different serial.
 pub fn original_id(folder: Path, number: Int) -> Id {
+  claim if succeeds {
+    any open_file(from, asked) returned opened {
+      from == folder and asked == number and opened.0 == result
+    }
+  }
+
   var (original, reader) = open_file(folder, number)
   line = reader.read_line() else fail Damage { number, flaw: :malformed }
   serial = body_serial(number, line) else fail Damage { number, flaw: :malformed }
@@ -77,13 +92,24 @@ fn read_journal(folder: Path, number: Int, before: Snapshot) -> Journal {
   journal
 }
 
+// Whether this snapshot has the serial and the SHA-256 that were read from this file's header.
+pub spec fn matches_original(folder: Path, number: Int, rebuilt: Snapshot) -> Bool {
+  any original_id(from, asked) returned original {
+    from == folder and asked == number and original.identifies(rebuilt)
+  }
+}
+
 fn check(folder: Path, number: Int, rebuilt: Snapshot) {
+  claim if succeeds { matches_original(folder, number, rebuilt) }
+
   if rebuilt.id() != original_id(folder, number) { fail Damage { number, flaw: :mismatched } }
 }
 
 // Fails unless the result matches the original, and so do the earlier snapshots whose numbers are
 // in `also`. Other damage on the way is passed over, so that as much as possible can be recovered.
 pub fn rebuild(folder: Path, last: Int, also: Set<Int> = Set()) -> Snapshot {
+  claim if succeeds { matches_original(folder, last, result) }
+
   var snapshot = read_base(folder)
   for previous in 0..last {
     if also.has(previous) { check(folder, previous, snapshot) }
@@ -122,6 +148,19 @@ pub type Writer {
 
 // Creates the folder if it's missing.
 pub fn Writer.open(take folder: Path) -> Writer {
+  // The next journal starts from the last stored snapshot, which has matched its original.
+  claim if succeeds {
+    any last_number(from) returned last {
+      from == old folder
+        and result.folder == old folder
+        and result.history.size == (last else -1) + 1
+    }
+  }
+
+  claim if succeeds and result.latest is some(latest) {
+    matches_original(old folder, result.history.size - 1, latest)
+  }
+
   io.make_folders(folder)
   lock = io.lock("{folder}/")
 
