@@ -3,6 +3,10 @@
 ## Open questions
 - **What does a snapshot look like?** SPEC.md gives no format, so README.md defines one: a serial,
   a line for each keyed record, and a closing line. The order of the records isn't kept.
+- **Should a snapshot's closing line give a count of its records?** Without one, rule 5 has a gap. If
+  a record's own line begins with `end of snapshot`, and the text is cut at just that byte, it looks
+  whole. A multipart mail that's cut there is refused, but not a file that was cut before it was
+  attached, or a mail that's nothing but the snapshot. Only a change of format would close that.
 - **Is mail that arrives out of order late, or going backwards?** SPEC.md asks both for ordering and
   for refusal. Snapshots that one run finds together are put in order, and "already applied" means
   stored by an earlier run. So 5, 7, 6 in one run stores all three, but 6 is refused if an earlier

@@ -1,3 +1,4 @@
+import codec
 import ./sample_mail { attachment, message, multipart, snapshot }
 
 fn found(text: Str) -> List<Text> { snapshot_files(text).map(file => file.utf8_lossy()) }
@@ -32,6 +33,15 @@ test "a damaged mail fails" {
   whole = message("m", snapshot(1, "a 1"))
   expect found(whole.trim_suffix("--cut--\n")) fails mime.RecoverableError.missing_final_boundary
   expect found(multipart("m", [attachment("base64", "c2Vy!aWFs")])) fails mime.DecodeError.damaged
+}
+
+test "a mail that's cut short never gives part of a snapshot, even one that looks closed" {
+  file = snapshot(1, "a 1;end of snapshots;z 2")
+  whole = multipart("m", [each(attachment("7bit", file), attachment("base64", codec.base64(file)))])
+  for size in 0..whole.size {
+    files = found(whole[..size]) catch _ { continue }
+    expect files.is_empty() or files == [file]
+  }
 }
 
 test "a badly wrapped header doesn't lose the snapshot" {

@@ -107,13 +107,33 @@ pub fn parse_opening(line: Str) -> Serial? {
   serials.parse((try line.strip_prefix(opening)).trim())
 }
 
+// Whether there's a record for each of these lines that can be one, and there are no others.
+spec fn has_just(records: Records, lines: [Str]) -> Bool {
+  (every key, rest in records {
+    any line in lines { line == key + rest }
+  })
+    and every line in lines {
+      if is_record_text(line) {
+        any key, rest in records { line == key + rest }
+      }
+    }
+}
+
 pub fn parse(content: [u8]) -> Snapshot {
+  // It's only accepted with its closing line, and then no record is lost, altered or made up.
+  claim if succeeds {
+    content.utf8() is some(text)
+      and text.lines().has(closing)
+      and has_just(result.records, text.lines()[1..])
+  }
+
   text = content.utf8() else fail FormatError.not_utf8
   parse_lines(text.lines())
 }
 
 fn parse_lines(lines: [Str]) -> Snapshot {
   proved require every line in lines { not line.has('\n') }
+  claim if succeeds { lines.has(closing) and has_just(result.records, lines[1..]) }
   claim every snapshot: Snapshot {
     if lines == snapshot.lines() { succeeds and result == snapshot }
   }
@@ -124,6 +144,8 @@ fn parse_lines(lines: [Str]) -> Snapshot {
   var records = Records(), is_closed = false
   for index, line in lines {
     invariant every key, rest in records { is_record(key, rest) }
+    invariant has_just(records, lines[1..max(index, 1)])
+    invariant if is_closed { lines.has(closing) }
     invariant every snapshot: Snapshot {
       if lines == snapshot.lines() {
         is_closed == (index == lines.size) and every key: Text {
