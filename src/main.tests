@@ -443,3 +443,35 @@ test "runs over a growing mailbox match a simple model" (steps: List<Step>) with
       == kept.map(((offset, contents)) => snapshot(offset.floor_mod(1 << 32), contents.records))
   })
 }
+
+// Serials all around the circle, so that they repeat, wrap, and are exactly half of it apart.
+data Delivery { eighth: Eighth, contents: Contents, is_followed_by_run: Bool }
+type Eighth = Int where 0 <= it <= 7
+type Deliveries = List<Delivery> where it.size <= 8
+
+test "a second run stores nothing, however the serials wrap" (deliveries: Deliveries)
+    with scenarios {
+  with_tool(() => {
+    var entries = List<Text>()
+    for index, delivery in deliveries {
+      entries.push(entry("m{index}", delivery.eighth << 29, delivery.contents.records))
+      if not delivery.is_followed_by_run and index < deliveries.size - 1 { continue }
+
+      earlier = stored_files().filter(file => file is not none)
+      expect ingest_mail(entries).exit_code <= 1
+      after_first = stored_files()
+      expect after_first[..earlier.size] == earlier
+      expect ingest_mail(entries).stdout.starts_with("0 stored, ")
+      expect stored_files() == after_first
+    }
+
+    // Each stored snapshot was sent, is stored once, and is less than half of the circle ahead.
+    sent = deliveries.map(delivery => snapshot(delivery.eighth << 29, delivery.contents.records))
+    kept = stored_snapshots()
+    eighths = kept.map(text => deliveries[sent.find(text) else panic("it wasn't sent")].eighth)
+    expect Set.of(kept).size == kept.size
+    for at in 1..kept.size {
+      expect 1 <= (eighths[at] - eighths[at - 1]).floor_mod(8) <= 3
+    }
+  })
+}
