@@ -35,6 +35,14 @@ data Survey {
 }
 
 pub fn run(folder: Path, mailbox_path: Path) -> Totals {
+  // A run that succeeds has saved a file for each snapshot that was put in order.
+  claim if succeeds {
+    any survey_mailbox(_, _, _) returned found {
+      store.Writer.append.calls.size == found.queue.waiting.size
+        and store.Writer.append never failed
+    }
+  }
+
   mailbox = Mailbox.open(mailbox_path)
   var writer = store.Writer.open(folder)
   earlier_refusals = refusals.load(folder)
@@ -47,7 +55,9 @@ pub fn run(folder: Path, mailbox_path: Path) -> Totals {
   if survey.refusals != earlier_refusals { refusals.save(folder, survey.refusals) }
 
   var totals = survey.totals
-  for waiting in survey.queue.waiting {
+  for done, waiting in survey.queue.waiting {
+    invariant store.Writer.append.calls.size == done and store.Writer.append never failed
+
     arrival = survey.accepted[waiting.ticket]
     snapshot = read_again(mailbox, arrival) else fail MailboxChanged {}
     if snapshot.serial != waiting.serial { panic("the ticket is for another snapshot") }

@@ -14,6 +14,15 @@ test "a mailbox that's rewritten between the two readings is noticed" {
 
   file = io.open_to_write("mail")
   file.resize(0)
-  file.add(each(first, second + first, first + entry("b", 2, "x 9"), "\n\n\n" + second + first))
+  file.add(
+    each(
+      first,
+      second + first,
+      first + entry("b", 2, "x 9"),
+      "\n\n\n" + second + first,
+      first + second[..second.size - 20],
+      first + entry("b", 2, "x 1;x 2"),
+    )
+  )
   expect read_again(mailbox, arrival) is none
 }

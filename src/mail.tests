@@ -22,6 +22,11 @@ test "a mail may have several snapshots among other files" {
   expect found(multipart("m", files.map(file => attachment("7bit", file)))) == [files[0], files[2]]
 }
 
+test "a mail may have a thousand snapshots" {
+  files = List.filled_by(1_000, serial => snapshot(serial, ""))
+  expect found(multipart("m", files.map(file => attachment("7bit", file)))) == files
+}
+
 test "a snapshot in the mail's own text, or in a bounced mail, isn't an attachment" {
   file = snapshot(1, "a 1")
   bounced = "Content-Type: message/rfc822\n\n{attachment("7bit", file)}"

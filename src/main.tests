@@ -95,6 +95,14 @@ test "a mailbox may be empty, but has to be an mbox file" with scenarios {
   })
 }
 
+test "the message in which a mail program keeps its own data isn't counted" with scenarios {
+  with_tool(() => {
+    own_data = "Subject: DON'T DELETE THIS MESSAGE -- FOLDER INTERNAL DATA\nX-IMAP: 1 2\n\n"
+    expect ingest_mail([in_mailbox(own_data), entry("a", 1, "x 1")]).stdout
+      == "stored serial 1 as base: {named(1, "a")}\n1 stored, 0 duplicate, 0 refused\n"
+  })
+}
+
 test "nothing is added to a damaged store" with scenarios {
   with_tool(() => {
     _ = ingest_mail([entry("a", 1, "x 1")])
@@ -336,6 +344,16 @@ test "a new refusal doesn't make the store forget an earlier one" with scenarios
   })
 }
 
+test "nothing is stored while the list of refused mail can't be read" with scenarios {
+  with_tool(() => {
+    bad = entry("bad", 2_147_483_658, "x 2")
+    _ = ingest_mail([entry("a", 10, "x 1"), bad, entry("c", 11, "x 3")])
+    write_file("db/refused", concat([read_file("db/refused") else "", [u8(0xff)]]))
+    expect ingest_mail([bad]).exit_code == 2
+    expect run_command("rebuild db") == printed(11, "x 3")
+  })
+}
+
 test "a mail that was still being delivered is stored by the next run" with scenarios {
   with_tool(() => {
     whole = entry("a", 1, "x 1")
@@ -397,6 +415,15 @@ test "two commands at once act as if one ran after the other" with scenarios {
     write_file("earlier", entry("b", 2, "x 2"))
     write_file("later", entry("c", 3, "x 3"))
     check_concurrent(first.arguments, second.arguments)
+  })
+}
+
+test "two runs at once each keep the other's refusal" with scenarios {
+  with_tool(() => {
+    _ = ingest_mail([entry("a", 10, "x 1")])
+    write_file("one", entry("b", 8, "x 2"))
+    write_file("other", entry("c", 9, "x 3"))
+    check_concurrent("ingest db one", "ingest db other")
   })
 }
 

@@ -16,6 +16,10 @@ test "order, line endings and a byte order mark don't make a snapshot different"
   expect parse("serial 8\na 1\nb 2\nend of snapshot\n").id() != id
 }
 
+test "there may be blanks around the serial" {
+  expect parse("serial  7\t\nend of snapshot\n").serial == 7
+}
+
 test "a malformed snapshot is refused" {
   expect parse(concat(["serial 1\na ", [u8(0xff)], "\nend of snapshot\n"])) fails :not_utf8
   expect parse(each("", "a 1\n", "serial \n", "serial 4294967296\n")) fails :bad_serial

@@ -46,6 +46,24 @@ test "a changed record is noticed, and earlier snapshots can still be rebuilt" {
   expect Writer.open("db") fails Damage { number: 2, flaw: :mismatched }
 }
 
+test "each earlier snapshot that's in doubt is checked, and no other" {
+  fill_store()
+  damaged = each(0, 1)
+  tamper(file_name(damaged), "sha256 ", "sha256 0")
+  writer = Writer.open("db")
+  writer.check_history(Set.of([originals()[1 - damaged].serial]))
+  expect writer.check_history(Set.of(originals().map(original => original.serial))) fails Damage {
+    number,
+    flaw: :mismatched,
+  } and number == damaged
+}
+
+test "a file that can't be read isn't called missing" {
+  fill_store()
+  Fs.denied = ["db/journal-000001"]
+  expect rebuild("db", 2) fails io.Error { reason: :denied, .. }
+}
+
 test "a missing file is noticed" {
   fill_store()
   lost = each(0, 1)
