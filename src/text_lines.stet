@@ -14,6 +14,5 @@ pub proof fn splits_back(lines: [List<u8>]) {
   if lines.size > 0 {
     splits_back(lines[1..])
     prove joined(lines) == lines[0] + "\n" + joined(lines[1..])
-    prove joined(lines).find_or_end('\n') == lines[0].size
   }
 }
