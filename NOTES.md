@@ -34,7 +34,8 @@
 - If a mailbox has two different snapshots with one serial, the one that arrived first is stored.
 - Only `verify` checks the whole store. `rebuild` passes over damage that doesn't affect the snapshot
   that it prints. `ingest` checks the latest snapshot, the serial of each, and any stored one whose
-  serial comes in a new mail with what seem to be other records.
+  serial comes in a new mail with what seem to be other records. If that one is damaged, it saves
+  nothing and exits with 3, though it may already have reported the mail as refused.
 - If the store's last journals are deleted, it just has a shorter history, and `ingest` makes them
   again from the mail. A file that's missing before the last is damage.
 - If standard output can't be written, `ingest` and `verify` exit with 101. A closed pipe ends any
