@@ -26,3 +26,15 @@ test "a mailbox that's rewritten between the two readings is noticed" {
   )
   expect read_again(mailbox, arrival) is none
 }
+
+test "a mailbox that's rewritten during the first reading is noticed" {
+  // These are too long to be read all at once.
+  entries = [1, 2, 3].map(serial => entry("m{serial}", serial, "x {"y".repeat(200_000)}"))
+  io.save("mail", entries.join(""))
+  mailbox = Mailbox.open("mail")
+  expect mailbox.each_message((_, offset) => {
+    if offset == 0 {
+      io.open_to_write("mail").write_at(0, entries.join("").replace("<m1@", "<m1.marked@"))
+    }
+  }) fails _
+}
