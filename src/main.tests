@@ -1,4 +1,5 @@
 // These tests run the real main on a simulated machine.
+import sim
 import server/scenarios {
   CommandResult, check_concurrent, power_loss, read_file, run_command, write_file,
 }
@@ -399,6 +400,42 @@ test "whatever interrupts a run, the next one finishes its work" with scenarios 
     expect run_command("ingest db mail").stdout == "0 stored, 3 duplicate, 1 refused\n"
   })
 }
+
+// What a mail program may do to the mailbox at any time.
+type Tidying = mark_as_read | mark_as_new | clear_old_mail | deliver
+
+test "whenever the mailbox is changed during a run, no snapshot is lost" with scenarios {
+  tidying = each(Tidying.all)
+  operation = each(1..=last_operation)
+  with_tool(() => {
+    // These are too long to be read all at once.
+    records = "x {"y".repeat(40_000)}"
+    [old_mail, a, b, c, later] = List.filled_by(5, n => entry("m{n}", n, records)) else return
+    old_and_listed = old_mail.replace("Message-ID", "Status: O\nMessage-ID")
+    changed: List<Text> = match tidying {
+      :mark_as_read => [old_and_listed.replace("Status: O", "Status: RO"), a, b, c]
+      :mark_as_new => [old_mail, a, b, c, later]
+      :clear_old_mail => [a, b, c, later, later]
+      :deliver => [old_and_listed, a, b, c, later]
+    }
+
+    _ = ingest_mail([old_and_listed])
+    write_file("mail", old_and_listed + a + b + c)
+    (first, change) = sim.pause_at_file_operation(
+      operation,
+      1m,
+      () => run_command("ingest db mail"),
+      _ => write_file("mail", changed.join("")),
+    )
+
+    if operation == last_operation { expect change is none }  // So no operation was left out.
+    if tidying is :deliver { expect first.exit_code == 0 }
+    expect ingest_mail(changed + [later]).exit_code == 0
+    expect run_command("verify db").stdout.lines().size == 5
+  })
+}
+
+const last_operation = 100
 
 table Concurrent | arguments: Str {
   ingest_earlier | "ingest db earlier"
