@@ -30,7 +30,9 @@
   header can't be told from a later one with the same snapshot.
 - STORE/refused is never written through a symbolic link. If it's one, a run that has a new refusal
   to save stores nothing, and exits with 2.
-- The mailbox has to be a file, and not a pipe, since it's read twice. It's never changed.
+- The mailbox has to be a file, and not a pipe, since it's read more than once. It's never changed,
+  or locked. Mail may arrive during a run, but a run that finds the mailbox rewritten under it stops
+  and exits with 2. Run it again, and disregard any mail that it reported as refused.
 - If a mailbox has two different snapshots with one serial, the one that arrived first is stored.
 - Only `verify` checks the whole store. `rebuild` passes over damage that doesn't affect the snapshot
   that it prints. `ingest` checks the latest snapshot, the serial of each, and any stored one whose

@@ -2,7 +2,7 @@
 // then reads those snapshots again to store them.
 import system
 import ./mail { Origin }
-import ./mailboxes { Mailbox }
+import ./mailboxes { Mailbox, MailboxChanged }
 import ./ordering { Queue, Refusal, Waiting }
 import ./refusals { Refusals }
 import ./serials { Serial }
@@ -10,14 +10,6 @@ import ./snapshots { Id, Snapshot }
 import ./store
 
 pub data Totals { stored: Int = 0, duplicates: Int = 0, refused: Int = 0 }
-
-pub data MailboxChanged {}
-
-pub MailboxChanged is Shown {
-  fn text(self) -> LogLine {
-    "the mailbox was rewritten while it was being read, so run this again"
-  }
-}
 
 // A snapshot, and where to find it again: its mail's offset, and which of that mail's snapshots.
 data Arrival { id: Id, origin: Origin, offset: Size, index: Size }

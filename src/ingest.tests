@@ -36,5 +36,5 @@ test "a mailbox that's rewritten during the first reading is noticed" {
     if offset == 0 {
       io.open_to_write("mail").write_at(0, entries.join("").replace("<m1@", "<m1.marked@"))
     }
-  }) fails _
+  }) fails MailboxChanged {}
 }

@@ -1,9 +1,18 @@
 // Reads the messages of an mbox file.
+import crc
 import io
 import system
 import extra/mbox
 
 pub type Mailbox { file: io.File }
+
+pub data MailboxChanged {}
+
+pub MailboxChanged is Shown {
+  fn text(self) -> LogLine {
+    "the mailbox was rewritten while it was being read, so run this again"
+  }
+}
 
 // A message is read twice, so that only one is in memory at a time. A pipe can't do that.
 pub fn Mailbox.open(path: Path) -> Mailbox {
@@ -20,14 +29,29 @@ fn new_reader() -> mbox.Reader {
   reader
 }
 
-// Passes each message to `visit` in order, with its offset in the file.
+// Passes each message to `visit` in order, with its offset in the file. It fails at the end if the
+// file was rewritten meanwhile, since a message may then have been garbled or missed. New mail may
+// be added at any time.
 pub fn Mailbox.each_message<E>(self, visit: fn([u8], Size) fails E) {
-  var input = @file.reader(), reader = new_reader()
+  var input = @file.reader(), reader = new_reader(), checksum: u64 = 0
   loop {
     offset = reader.offset()
-    message = reader.next(() => input.next()) else return
+    message = reader.next(() => {
+      chunk = try input.next()
+      checksum = crc.crc64(checksum, chunk)
+      chunk
+    }) else break
+
     if not message.is_folder_data() { visit(message.bytes, offset) }
   }
+
+  if @checksum_up_to(input.position()) != checksum { fail MailboxChanged {} }
+}
+
+fn Mailbox.checksum_up_to(self, end: Size) -> u64 {
+  var checksum: u64 = 0
+  @file.read_with(max_bytes: end, chunk => { checksum = crc.crc64(checksum, chunk) })
+  checksum
 }
 
 // Returns none if no message begins there any more.

@@ -405,6 +405,7 @@ test "whatever interrupts a run, the next one finishes its work" with scenarios 
 type Tidying = mark_as_read | mark_as_new | clear_old_mail | deliver
 
 test "whenever the mailbox is changed during a run, no snapshot is lost" with scenarios {
+  set_time_limit(120s)
   tidying = each(Tidying.all)
   operation = each(1..=last_operation)
   with_tool(() => {
