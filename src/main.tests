@@ -355,6 +355,17 @@ test "nothing is stored while the list of refused mail can't be read" with scena
   })
 }
 
+test "a mailbox that has the name of the list of refused mail isn't overwritten" with scenarios {
+  with_tool(() => {
+    _ = ingest_mail([entry("a", 10, "x 1")])
+    mailbox = entry("b", 5, "x 2")
+    write_file("db/refused", mailbox)
+    result = run_command("ingest db db/refused")
+    expect read_file("db/refused") == mailbox
+    expect result == failed(2, "line 1 of the store's file \"refused\" isn't a key and a reason")
+  })
+}
+
 test "a mail that was still being delivered is stored by the next run" with scenarios {
   with_tool(() => {
     whole = entry("a", 1, "x 1")

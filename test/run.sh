@@ -46,6 +46,13 @@ expect_text err 'symbolic link'
 cat db/base db/journal-* | cmp - before
 rm db/refused
 
+# A link that leads nowhere isn't taken for an empty list, even if there's no refusal to save.
+ln -s gone db/refused
+mail 2 'a 2' > newer
+expect_exit 2 "$PROGRAM" ingest db newer
+expect_text err 'symbolic link'
+rm db/refused
+
 expect_exit 0 "$PROGRAM" verify db
 expect_text out 'journal-000001: serial 1, 2 records, matches the original'
 
