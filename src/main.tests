@@ -335,6 +335,16 @@ test "a refused mail is recognized by its Message-ID, its Date and its snapshot"
   })
 }
 
+test "a refused mail is judged afresh once its line is deleted" with scenarios {
+  with_tool(() => {
+    bad = entry("bad", 2_147_483_658, "x 2")
+    _ = ingest_mail([entry("a", 10, "x 1"), bad, entry("c", 11, "x 3")])
+    write_file("db/refused", each("", "\n", " \r\n"))
+    expect ingest_mail([bad]).exit_code == 0
+    expect run_command("rebuild db") == printed(2_147_483_658, "x 2")
+  })
+}
+
 test "a new refusal doesn't make the store forget an earlier one" with scenarios {
   with_tool(() => {
     first = entry("first", 2_147_483_658, "x 2")
@@ -351,6 +361,32 @@ test "nothing is stored while the list of refused mail can't be read" with scena
     _ = ingest_mail([entry("a", 10, "x 1"), bad, entry("c", 11, "x 3")])
     write_file("db/refused", concat([read_file("db/refused") else "", [u8(0xff)]]))
     expect ingest_mail([bad]).exit_code == 2
+    expect run_command("rebuild db") == printed(11, "x 3")
+  })
+}
+
+test "whatever text is in the list of refused mail, a run loses none of it" (lines: List<Text>)
+    with scenarios {
+  with_tool(() => {
+    _ = ingest_mail([entry("a", 10, "x 1"), entry("first", 10, "x 2")])
+    text = "{read_file("db/refused") else panic("one was refused")}{lines.join("\n")}"
+    write_file("db/refused", text)
+    _ = ingest_mail([entry("second", 5, "x 3")])
+
+    kept = (read_file("db/refused") else "").lines()
+    for line in text.lines() { expect line.is_blank() or kept.has(line) }
+  })
+}
+
+test "a refused mail isn't applied, wherever its line has lost a part" with scenarios {
+  with_tool(() => {
+    bad = entry("bad", 2_147_483_658, "x 2")
+    _ = ingest_mail([entry("a", 10, "x 1"), bad, entry("c", 11, "x 3")])
+    line = read_file("db/refused") else panic("one was refused")
+    at = each(1..line.size - 1)
+    write_file("db/refused", each(line[..at], line[at..], line[..at - 1] + line[at..]))
+
+    expect ingest_mail([bad]).exit_code != 0
     expect run_command("rebuild db") == printed(11, "x 3")
   })
 }
