@@ -28,8 +28,8 @@
 ## Other rules
 - A refused mail is recognized by its Message-ID, its Date and its snapshot. A mail with neither
   header can't be told from a later one with the same snapshot.
-- STORE/refused is never written through a symbolic link. If it's one, a run that has a new refusal
-  to save stores nothing, and exits with 2.
+- If STORE/refused is a symbolic link, or has a line that's neither blank nor a key and a reason,
+  `ingest` changes nothing, and exits with 2.
 - The mailbox has to be a file, and not a pipe, since it's read more than once. It's never changed,
   or locked. Mail may arrive during a run, but a run that finds the mailbox rewritten under it stops
   and exits with 2. Run it again, and disregard any mail that it reported as refused.

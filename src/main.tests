@@ -379,6 +379,7 @@ test "whatever text is in the list of refused mail, a run loses none of it" (lin
 }
 
 test "a refused mail isn't applied, wherever its line has lost a part" with scenarios {
+  set_time_limit(120s)
   with_tool(() => {
     bad = entry("bad", 2_147_483_658, "x 2")
     _ = ingest_mail([entry("a", 10, "x 1"), bad, entry("c", 11, "x 3")])

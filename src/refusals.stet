@@ -17,16 +17,38 @@ pub fn key(origin: Origin, id: Id) -> Text {
   codec.hex(sha256.sha256("{id.digest}\n{origin.message_id else ""}\n{origin.date else ""}"))
 }
 
+fn is_key(text: Str) -> Bool {
+  text.size == 64 and text.bytes.all(c => c is '0'..='9' | 'a'..='f')
+}
+
 pub const file_name = "refused"
 
+pub data BadLine { number: Int }
+
+pub BadLine is Shown {
+  fn text(self) -> LogLine {
+    "line {@number} of the store's file \"refused\" isn't a key and a reason"
+  }
+}
+
+// A line that can't be read may have been a refusal, or the file may be someone else's, which
+// `save` would overwrite. So this fails for one, and for a link.
 pub fn load(folder: Path) -> Refusals {
-  text = io.read_text("{folder}/{file_name}") catch io.Error { reason: :missing, .. } { "" }
+  store_folder = io.Folder.open_to_read(folder)
+  text = store_folder.read_text(file_name) catch io.Error { reason: :missing, .. } { "" }
   var refusals = Refusals()
-  for line in text.lines() {
-    if line.cut(' ') is (mail_key, some(reason)) { refusals[mail_key] = reason }
+  for index, line in text.lines() {
+    if line.is_blank() { continue }
+    (mail_key, reason) = parse_line(line) else fail BadLine { number: index + 1 }
+    refusals[mail_key] = reason
   }
 
   refusals
+}
+
+fn parse_line(line: Str) -> (Str, Str)? {
+  (mail_key, some(reason)) = line.cut(' ') else return none
+  if is_key(mail_key) { (mail_key, reason) } else { none }
 }
 
 // The caller has to hold the store's lock from `load` until now.
