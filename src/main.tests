@@ -104,6 +104,14 @@ test "the message in which a mail program keeps its own data isn't counted" with
   })
 }
 
+test "a snapshot is stored even if its mail has the header of a folder's own data" with scenarios {
+  with_tool(() => {
+    marked = in_mailbox("X-IMAP: 1 2\n{message("b", snapshot(2, "x 2"))}")
+    expect ingest_mail([entry("a", 1, "x 1"), marked, entry("c", 3, "x 3")]).stdout
+      .ends_with("{named(3, "c")}\n3 stored, 0 duplicate, 0 refused\n")
+  })
+}
+
 test "nothing is added to a damaged store" with scenarios {
   with_tool(() => {
     _ = ingest_mail([entry("a", 1, "x 1")])
