@@ -112,6 +112,51 @@ test "a snapshot is stored even if its mail has the header of a folder's own dat
   })
 }
 
+// Headers that mean something to mail programs, but that any sender can write.
+table Marker     | header: Str {
+  folder_data    | "X-IMAP: 1 2"
+  folder_base    | "X-IMAPbase: 1 2"
+  folder_subject | "Subject: DON'T DELETE THIS MESSAGE -- FOLDER INTERNAL DATA"
+  deleted        | "X-Status: D"
+  expunged       | "X-Mozilla-Status: 0009"
+}
+
+type Payload = good | malformed | damaged | nothing
+
+test "every mail is accounted for, whatever its headers" (mails: List<(List<Marker>, Payload)>)
+    with scenarios {
+  with_tool(() => {
+    var entries = List<Text>()
+    for index, (markers, payload) in mails {
+      headers = markers.map(marker => "{marker.header}\n").join("")
+      entries.push(
+        in_mailbox(
+          headers + match payload {
+            :good => message("m{index}", snapshot(index, ""))
+            :malformed => message("m{index}", "serial {index}\n")
+            :damaged => multipart("m{index}", [attachment("base64", "c2Vy!aWFs")])
+            :nothing => multipart("m{index}", [])
+          }
+        )
+      )
+    }
+
+    result = ingest_mail(entries)
+    for index, (markers, payload) in mails {
+      // Only this can be the folder's own data.
+      if index == 0 and payload is :nothing and markers.has(:folder_data) { continue }
+
+      (report, verdict) = match payload {
+        :good => (result.stdout, "stored ")
+        :malformed | :damaged => (result.stderr, "refused ")
+        :nothing => (result.stdout, "ignored ")
+      }
+
+      expect report.lines().any(line => line.starts_with(verdict) and line.contains("<m{index}@"))
+    }
+  })
+}
+
 test "nothing is added to a damaged store" with scenarios {
   with_tool(() => {
     _ = ingest_mail([entry("a", 1, "x 1")])
