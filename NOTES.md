@@ -33,6 +33,8 @@
 - The mailbox has to be a file, and not a pipe, since it's read more than once. It's never changed,
   or locked. Mail may arrive during a run, but a run that finds the mailbox rewritten under it stops
   and exits with 2. Run it again, and disregard any mail that it reported as refused.
+- A mailbox's first message isn't counted or listed if it has an X-IMAP header and no snapshot,
+  since that's where a mail program keeps its own data.
 - If a mailbox has two different snapshots with one serial, the one that arrived first is stored.
 - Only `verify` checks the whole store. `rebuild` passes over damage that doesn't affect the snapshot
   that it prints. `ingest` checks the latest snapshot, the serial of each, and any stored one whose

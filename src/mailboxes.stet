@@ -3,6 +3,7 @@ import crc
 import io
 import system
 import extra/mbox
+import ./mail
 
 pub type Mailbox { file: io.File }
 
@@ -29,6 +30,14 @@ fn new_reader() -> mbox.Reader {
   reader
 }
 
+// A mail program may keep its own data in the first message. Any sender can write the header that
+// marks it, so one that may have a snapshot is still mail.
+fn is_folder_data(message: mbox.Message, offset: Size) -> Bool {
+  offset == 0
+    and message.is_folder_data()
+    and (mail.snapshot_files(message.bytes) catch _ { return false }).is_empty()
+}
+
 // Passes each message to `visit` in order, with its offset in the file. It fails at the end if the
 // file was rewritten meanwhile, since a message may then have been garbled or missed. New mail may
 // be added at any time.
@@ -42,7 +51,7 @@ pub fn Mailbox.each_message<E>(self, visit: fn([u8], Size) fails E) {
       chunk
     }) else break
 
-    if not message.is_folder_data() { visit(message.bytes, offset) }
+    if not is_folder_data(message, offset) { visit(message.bytes, offset) }
   }
 
   if @checksum_up_to(input.position()) != checksum { fail MailboxChanged {} }
