@@ -54,6 +54,13 @@ test "a badly wrapped header doesn't lose the snapshot" {
   expect found("Subject: a long\nsubject\n{message("m", file)}") == [file]
 }
 
+test "a badly wrapped header that hides a snapshot is damage" {
+  file = snapshot(1, "a 1")
+  wrapped = "Content-Disposition: attachment; filename=\"long\nname.txt\"\n\n{file}"
+  expect found(multipart("m", [wrapped])) fails mime.RecoverableError.stray_line
+  expect found("stray\n{message("m", file)}") fails mime.RecoverableError.stray_line
+}
+
 test "a mail is named by its headers, which can't forge a line of the report" {
   headers = "From: Ops <ops@registry.example>\nSubject: =?utf-8?Q?a=0Ab?=\nMessage-ID: <1@x>\n\n"
   expect "{origin(3, headers)}"
