@@ -61,6 +61,40 @@ test "a badly wrapped header that hides a snapshot is damage" {
   expect found("stray\n{message("m", file)}") fails mime.RecoverableError.stray_line
 }
 
+test "wherever a header has a stray line, every snapshot is found or the mail is damaged" {
+  files = [snapshot(1, "a 1"), snapshot(2, "a 2")]
+  parts = [
+    attachment("base64", codec.base64(files[0])),
+    attachment("7bit", files[0]),
+    "Content-Disposition: attachment\n\n{files[0]}",
+    "Content-Type: application/octet-stream\n\n{files[0]}",
+  ]
+  part = parts[each(0..parts.size)]
+  (whole, count) = each(
+    (part, 1),
+    (multipart("m", [part]), 1),
+    (multipart("m", [part, attachment("7bit", files[1])]), 2),
+  )
+
+  stray = each("stray\n", "two stray\nlines\n")
+  var is_in_header = true, at = 0
+  for line in whole.lines() {
+    if is_in_header {
+      expect (found(whole[..at] + stray + whole[at..]) catch _ { files[..count].list() })
+        == files[..count]
+    }
+
+    is_in_header = line == "--cut" or (is_in_header and not line.is_empty())
+    at += line.size + 1
+  }
+}
+
+test "a stray line that can't be hiding a snapshot isn't damage" {
+  file = snapshot(1, "a 1")
+  expect found("Subject: hello\nNo files today.\n").is_empty()
+  expect found(multipart("m", ["A note with no header.", attachment("7bit", file)])) == [file]
+}
+
 test "a mail is named by its headers, which can't forge a line of the report" {
   headers = "From: Ops <ops@registry.example>\nSubject: =?utf-8?Q?a=0Ab?=\nMessage-ID: <1@x>\n\n"
   expect "{origin(3, headers)}"
