@@ -35,6 +35,8 @@
   and exits with 2. Run it again, and disregard any mail that it reported as refused.
 - A mailbox's first message isn't counted or listed if it has an X-IMAP header and no snapshot,
   since that's where a mail program keeps its own data.
+- A badly wrapped header is put up with, unless it cuts off a part's header so that a snapshot could
+  be missed. Then the mail is refused as damaged.
 - If a mailbox has two different snapshots with one serial, the one that arrived first is stored.
 - Only `verify` checks the whole store. `rebuild` passes over damage that doesn't affect the snapshot
   that it prints. `ingest` checks the latest snapshot, the serial of each, and any stored one whose

@@ -32,14 +32,35 @@ pub fn origin(number: Int, message: [u8]) -> Origin {
 pub fn snapshot_files(message: [u8]) -> List<List<u8>> {
   (root, problems) = mime.parse(message, mime.Limits {})
 
-  // A badly wrapped header is common, and a snapshot has its own first and last lines.
+  // A badly wrapped header is common, so a stray line is only damage where it may hide a snapshot.
   if problems.first_where(problem => problem is not :stray_line) is some(problem) { fail problem }
 
   var files = List<List<u8>>()
   for attachment in root.attachments() {
     content = attachment.decoded_body_strict()
-    if snapshots.is_snapshot(content) { files.push(content) }
+    if snapshots.is_snapshot(content) {
+      files.push(content)
+    } else if is_header_broken_off(attachment) {
+      fail mime.RecoverableError.stray_line
+    }
+  }
+
+  // If a header broke off before it said what its part is, that part passes for the mail's text.
+  for part in root.body_parts("text/plain") {
+    if is_header_broken_off(part) and part.body.split('\n').any(line => is_content_field(line)) {
+      fail mime.RecoverableError.stray_line
+    }
   }
 
   files
 }
+
+// Whether the header stopped short of a blank line, so that the body may begin with the rest of it.
+fn is_header_broken_off(part: mime.Part) -> Bool {
+  header = part.headers.raw
+  is_ended =
+    header == "\n" or header == "\r\n" or header.ends_with("\n\n") or header.ends_with("\n\r\n")
+  not is_ended and not part.body.is_empty()
+}
+
+fn is_content_field(line: [u8]) -> Bool { line.lower_ascii().starts_with("content-") }

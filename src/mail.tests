@@ -22,6 +22,15 @@ test "a mail may have several snapshots among other files" {
   expect found(multipart("m", files.map(file => attachment("7bit", file)))) == [files[0], files[2]]
 }
 
+test "a mail's lines may end in CR LF, and its text may quote a header" {
+  parts = [
+    "\nContent-Type: text/plain",
+    attachment("7bit", "other"),
+    attachment("7bit", "serial 1"),
+  ]
+  expect found(multipart("m", parts).replace("\n", each("\n", "\r\n"))) == ["serial 1"]
+}
+
 test "a mail may have a thousand snapshots" {
   files = List.filled_by(1_000, serial => snapshot(serial, ""))
   expect found(multipart("m", files.map(file => attachment("7bit", file)))) == files
@@ -92,6 +101,7 @@ test "wherever a header has a stray line, every snapshot is found or the mail is
 test "a stray line that can't be hiding a snapshot isn't damage" {
   file = snapshot(1, "a 1")
   expect found("Subject: hello\nNo files today.\n").is_empty()
+  expect found(multipart("m", ["Content-Disposition: attachment"])).is_empty()
   expect found(multipart("m", ["A note with no header.", attachment("7bit", file)])) == [file]
 }
 
