@@ -16,13 +16,14 @@ def snapshot(serial, lines):
     return "\n".join([f"serial {serial}", *lines, "end of snapshot", ""]).encode()
 
 
-def write_mailbox(path, files):
+def write_mailbox(path, files, files_per_mail=1):
     box = mailbox.mbox(path)
-    for file in files:
+    for first in range(0, len(files), files_per_mail):
         message = EmailMessage()
         message["From"] = "Registry <ops@registry.example>"
         message.set_content("From the registry, with a snapshot attached.")
-        message.add_attachment(file, maintype="application", subtype="octet-stream", filename="dump")
+        for file in files[first:first + files_per_mail]:
+            message.add_attachment(file, maintype="application", subtype="octet-stream", filename="dump")
         box.add(message)
     box.close()
 
@@ -42,7 +43,7 @@ def check_large_snapshots(record_count):
         files.append(snapshot(serial, lines))
         expected[serial] = snapshot(serial, sorted(lines))
 
-    write_mailbox("large.mbox", reversed(files))
+    write_mailbox("large.mbox", files[::-1])
     assert run("ingest", "large", "large.mbox").endswith(b"3 stored, 0 duplicate, 0 refused\n")
     for serial, text in expected.items():
         assert run("rebuild", "large", "--serial", str(serial)) == text, serial
@@ -64,6 +65,21 @@ def check_huge_mail():
     assert run("rebuild", "huge") == file
 
 
+def check_one_mail_with_many_snapshots(snapshot_count):
+    # They should take about as long as they do in a mail each.
+    lines = [f"name{n}.example ns{n % 97}.host.example" for n in range(3_000)]
+    files = [snapshot(serial, lines) for serial in range(snapshot_count)]
+    write_mailbox("apart.mbox", files)
+    write_mailbox("together.mbox", files, files_per_mail=snapshot_count)
+    seconds = {}
+    for name in ["apart", "together"]:
+        start = os.times().children_user
+        totals = run("ingest", name, f"{name}.mbox").splitlines()[-1]
+        seconds[name] = os.times().children_user - start
+        assert totals == b"%d stored, 0 duplicate, 0 refused" % snapshot_count
+    assert seconds["together"] < 5 * seconds["apart"], seconds
+
+
 def check_long_history(mail_count):
     # The serials go around the circle many times, and each pair of mails arrives swapped.
     files = [snapshot(n * 100_000_007 % 2**32, [f"key{n % 5} {n}"]) for n in range(mail_count)]
@@ -77,4 +93,5 @@ def check_long_history(mail_count):
 
 check_large_snapshots(int(os.environ.get("RECORDS", 200_000)))
 check_huge_mail()
+check_one_mail_with_many_snapshots(300)
 check_long_history(int(os.environ.get("MAILS", 500)))
