@@ -1,6 +1,6 @@
 import io
 import system { FakeDisk }
-import ./sample_mail { entry, snapshot }
+import ./sample_mail { attachment, entry, in_mailbox, multipart, snapshot }
 
 with Fs, Disk, FileInfo, FileControl = FakeDisk.new()
 
@@ -37,4 +37,25 @@ test "a mailbox that's rewritten during the first reading is noticed" {
       io.open_to_write("mail").write_at(0, entries.join("").replace("<m1@", "<m1.marked@"))
     }
   }) fails MailboxChanged {}
+}
+
+// For each serial from 0 up, the mail that has its snapshot.
+type Layout = List<MailNumber> where it.size <= 30
+type MailNumber = Int where 0 <= it < 3
+
+test "the mailbox is read no more often for having more snapshots in a mail" (layout: Layout) {
+  var parts = List.filled(3, List<Text>())
+  for serial, number in layout {
+    parts[number].push(attachment("7bit", snapshot(serial, "x {serial}")))
+  }
+
+  io.save("mail", parts.map(files => in_mailbox(multipart("m", files))).join(""))
+  expect run("db", "mail") == Totals { stored: layout.size }
+
+  // A mailbox this small takes two reads to go through, to check, or to find a mail again.
+  reads = Disk.read_at.calls.size + Disk.read_at_yielding.calls.size
+  expect 0 < reads <= 2 * (2 + parts.size)
+  for serial in 0..layout.size {
+    expect store.rebuild("db", serial).render() == snapshot(serial, "x {serial}")
+  }
 }
