@@ -11,8 +11,10 @@ import ./store
 
 pub data Totals { stored: Int = 0, duplicates: Int = 0, refused: Int = 0 }
 
-// A snapshot, and where to find it again: its mail's offset, and which of that mail's snapshots.
-data Arrival { id: Id, origin: Origin, offset: Size, index: Size }
+// Where to find a snapshot again: its mail's offset, and which of that mail's snapshots it is.
+data Place { offset: Size, index: Size }
+
+data Arrival { id: Id, origin: Origin, place: Place }
 
 // What the first reading has found so far. The queue's tickets are indexes in `accepted`, and
 // `known` has the snapshots that are stored or accepted. `offered` has each serial that the queue
@@ -46,12 +48,12 @@ pub fn run(folder: Path, mailbox_path: Path) -> Totals {
   // This comes before the snapshots, since a new one may make a refused one look newer.
   if survey.refusals != earlier_refusals { refusals.save(folder, survey.refusals) }
 
-  var totals = survey.totals
+  var totals = survey.totals, second_reading = SecondReading.new(survey.accepted)
   for done, waiting in survey.queue.waiting {
     invariant store.Writer.append.calls.size == done and store.Writer.append never failed
 
     arrival = survey.accepted[waiting.ticket]
-    snapshot = read_again(mailbox, arrival) else fail MailboxChanged {}
+    snapshot = second_reading.read(mailbox, arrival) else fail MailboxChanged {}
     if snapshot.serial != waiting.serial { panic("the ticket is for another snapshot") }
     name = store.file_name(writer.append(snapshot, arrival.id))
     totals.stored += 1
@@ -94,7 +96,7 @@ fn Survey.read_mail(edit self, message: [u8], origin: Origin, offset: Size) {
       continue
     }
 
-    @consider(Arrival { id: snapshot.id(), origin, offset, index })
+    @consider(Arrival { id: snapshot.id(), origin, place: Place { offset, index } })
   }
 }
 
@@ -133,12 +135,27 @@ table explain(serial: Serial, refusal: Refusal) -> LogLine {
   _ | :same_as(_)            => "serial {serial} has already been used for different records"
 }
 
+// Each mail is decoded just once more, so its other wanted snapshots are held until their turn.
+data SecondReading { wanted: Set<Place>, held: Map<Place, List<u8>> = Map() }
+
+fn SecondReading.new(accepted: [Arrival]) -> SecondReading {
+  SecondReading { wanted: Set.of(accepted.map(arrival => arrival.place)) }
+}
+
 // Returns none unless the mailbox still has the same snapshot in the same place.
-fn read_again(mailbox: Mailbox, arrival: Arrival) -> Snapshot? {
+fn SecondReading.read(edit self, mailbox: Mailbox, arrival: Arrival) -> Snapshot? {
   claim if succeeds and result is some(snapshot) { arrival.id.identifies(snapshot) }
 
-  message = try mailbox.message_at(arrival.offset)
-  files = mail.snapshot_files(message) catch _ { return none }
-  snapshot = snapshots.parse(try files.get(arrival.index)) catch _ { return none }
+  if not @held.has(arrival.place) {
+    offset = arrival.place.offset
+    message = try mailbox.message_at(offset)
+    files = mail.snapshot_files(message) catch _ { return none }
+    for index, file in take files {
+      place = Place { offset, index }
+      if @wanted.has(place) { @held[place] = file }
+    }
+  }
+
+  snapshot = snapshots.parse(try @held.swap_remove(arrival.place)) catch _ { return none }
   if snapshot.id() == arrival.id { snapshot } else { none }
 }

@@ -4,6 +4,11 @@ import ./sample_mail { attachment, entry, in_mailbox, multipart, snapshot }
 
 with Fs, Disk, FileInfo, FileControl = FakeDisk.new()
 
+fn read_again(mailbox: Mailbox, arrival: Arrival) -> Snapshot? {
+  var second_reading = SecondReading.new([arrival])
+  second_reading.read(mailbox, arrival)
+}
+
 test "a mailbox that's rewritten between the two readings is noticed" {
   first = entry("a", 1, "x 1")
   second = entry("b", 2, "x 2")

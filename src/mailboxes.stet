@@ -15,7 +15,7 @@ pub MailboxChanged is Shown {
   }
 }
 
-// A message is read twice, so that only one is in memory at a time. A pipe can't do that.
+// A message is read twice, so that the whole mailbox needn't be in memory. A pipe can't do that.
 pub fn Mailbox.open(path: Path) -> Mailbox {
   file = io.open(path)
   kind = file.stat().kind
