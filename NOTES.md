@@ -6,13 +6,31 @@
 - **Should a snapshot's closing line give a count of its records?** Without one, rule 5 has a gap. If
   a record's own line begins with `end of snapshot`, and the text is cut at just that byte, it looks
   whole. A multipart mail that's cut there is refused, but not a file that was cut before it was
-  attached, or a mail that's nothing but the snapshot. Only a change of format would close that.
+  attached, or a mail that's nothing but the snapshot. A cut text with another snapshot appended looks
+  whole too, if they share no key. Only a change of format would close these.
 - **Is mail that arrives out of order late, or going backwards?** SPEC.md asks both for ordering and
   for refusal. Snapshots that one run finds together are put in order, and "already applied" means
   stored by an earlier run. So 5, 7, 6 in one run stores all three, but 6 is refused if an earlier
-  run stored 7.
+  run stored 7. Large jumps count as they arrive, just as if each had a run of its own. So with 100
+  stored, 2147483708 and then 50 are both stored, though 50 alone would be refused.
+- **If a serial comes around again with the same records, is it a duplicate?** It's skipped as one,
+  since it can't be told from old mail. So after 7, 1500000000, 3000000000 and the same 7 again, the
+  mirror stays at 3000000000, and refuses 1000000000. The alternative is to record which mail each
+  snapshot came in, and to store one that's newer and in a new mail.
+- **Should mail with no recognizable snapshot count as refused?** It's listed, and the run exits with
+  0. That covers an attachment that's empty, compressed, in UTF-16 or begins with a blank line, so a
+  mirror can go stale unnoticed. Beside a good snapshot, such a file isn't even listed. Refusing them
+  would also make any unrelated mail or attachment fail the run.
+- **Which program writes the mailbox?** They differ, and the file doesn't say. A Content-Length is
+  trusted, as mutt and Dovecot need, so a sender's own can hide the next mail if it's delivered as
+  written. Without one, a record that begins `>From ` loses its `>` unless the writer quoted it again
+  or the attachment is in Base64. Knowing the writer would settle both.
+- **Should the store notice what's deleted from it?** If its last journals are deleted, `verify` still
+  passes, and an older snapshot is accepted. If a line of STORE/refused is lost, or a digit of its key
+  is altered, that mail is judged afresh. Noticing would take a record that's kept somewhere else.
 - **Who may send a snapshot?** SPEC.md doesn't say, so the sender isn't checked. Anyone who can put
-  mail in the mailbox can add a snapshot, so filter the mail first.
+  mail in the mailbox can add a snapshot, and one with a serial far ahead gets all the real ones
+  refused. So filter the mail first.
 
 ## Rules that must always hold
 1. A serial is newer than another exactly when it's ahead by more than 0 and less than 2^31, modulo
@@ -38,10 +56,12 @@
 - A badly wrapped header is put up with, unless it cuts off a part's header so that a snapshot could
   be missed. Then the mail is refused as damaged.
 - If a mailbox has two different snapshots with one serial, the one that arrived first is stored.
-- Only `verify` checks the whole store. `rebuild` passes over damage that doesn't affect the snapshot
-  that it prints. `ingest` checks the latest snapshot, the serial of each, and any stored one whose
-  serial comes in a new mail with what seem to be other records. If that one is damaged, it saves
-  nothing and exits with 3, though it may already have reported the mail as refused.
+- Only `verify` checks the whole store. `rebuild` passes over a wrong record or digest that doesn't
+  affect the snapshot that it prints, but not a file on the way that's missing or malformed. With
+  `--serial` that includes the first lines of later files, so use `--journal` to get past those.
+- `ingest` checks the latest snapshot, the serial of each, and any stored one whose serial comes in a
+  new mail with what seem to be other records. If that one is damaged, it saves nothing and exits
+  with 3, though it may already have reported the mail as refused.
 - If the store's last journals are deleted, it just has a shorter history, and `ingest` makes them
   again from the mail. A file that's missing before the last is damage.
 - If standard output can't be written, `ingest` and `verify` exit with 101. A closed pipe ends any
