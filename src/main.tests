@@ -3,7 +3,9 @@ import sim
 import server/scenarios {
   CommandResult, check_concurrent, power_loss, read_file, run_command, write_file,
 }
-import ./sample_mail { attachment, entry, in_mailbox, message, multipart, snapshot }
+import ./sample_mail {
+  attachment, entry, in_mailbox, message, multipart, snapshot, typed_attachment,
+}
 
 fn with_tool(scene: fn()) { scenarios.run(main, autostart: false, scene) }
 
@@ -83,6 +85,73 @@ test "bad mail doesn't hold up the rest" with scenarios {
       stderr: "refused {named(2, "short")}: its snapshot is malformed: it stops before \"end of snapshot\"\n"
         + "refused {named(3, "garbled")}: it's damaged: "
         + "\"a part's Base64, quoted-printable or uuencode is damaged\"\n",
+    }
+  })
+}
+
+fn refused_for_attachments(number: Int, name: Str) -> Text {
+  "refused {named(number, name)}: none of its attachments is a snapshot\n"
+}
+
+test "a gzipped snapshot is refused on each run, and holds up nothing" with scenarios {
+  with_tool(() => {
+    gzipped = "H4sIAAAAAAACAytOLcpMzFEw4koE4tS8FIX8NIXivMSC4oz8Ei4Au7oDfB0AAAA="
+    part = "Content-Type: application/gzip\n{attachment("base64", gzipped)}"
+    entries = [entry("a", 1, "a 1"), in_mailbox(multipart("gz", [part])), entry("c", 3, "a 3")]
+    first = ingest_mail(entries)
+    expect first == CommandResult {
+      exit_code: 1,
+      stdout: "stored serial 1 as base: {named(1, "a")}\n"
+        + "stored serial 3 as journal-000001: {named(3, "c")}\n"
+        + "2 stored, 0 duplicate, 1 refused\n",
+      stderr: refused_for_attachments(2, "gz"),
+    }
+
+    expect read_file("db/refused") is none
+    expect ingest_mail(entries)
+      == CommandResult { ..first, stdout: "0 stored, 2 duplicate, 1 refused\n" }
+  })
+}
+
+test "a mail with attachments but no snapshot is refused once" with scenarios {
+  with_tool(() => {
+    file = snapshot(2, "a 2")
+    utf16 = concat([[u8(0xff), 0xfe], file.bytes.flat_map(c => concat([[c, 0]]))])
+    others = [
+      typed_attachment("application/pdf", "%PDF-1.4\n"),
+      typed_attachment("image/png", "PNG"),
+    ]
+    mails = [
+      "X-IMAP: 1 2\n{message("empty", "")}",
+      multipart("cut", [attachment("7bit", "ser")] + others),
+      multipart("wide", [typed_attachment("application/octet-stream", utf16)]),
+      message("blank", "\n{file}"),
+      multipart("fwd", ["Content-Type: message/rfc822\n\n{attachment("7bit", file)}"]),
+    ]
+    names = ["empty", "cut", "wide", "blank", "fwd"]
+    expect ingest_mail(mails.map(text => in_mailbox(text))) == CommandResult {
+      exit_code: 1,
+      stdout: "0 stored, 0 duplicate, 5 refused\n",
+      stderr: List.filled_by(5, at => refused_for_attachments(at + 1, names[at])).join(""),
+    }
+  })
+}
+
+test "pictures, signatures and the files beside a snapshot aren't refused" with scenarios {
+  with_tool(() => {
+    picture = typed_attachment("image/png", "PNG")
+    signature = typed_attachment("application/pgp-signature", "-----BEGIN PGP SIGNATURE-----\n")
+    document = typed_attachment("application/pdf", "%PDF-1.4\n")
+    mails = [
+      multipart("news", [picture, signature]),
+      "Subject: hello\n\nNo files today.\n",
+      multipart("good", [document, attachment("7bit", snapshot(1, "a 1")), picture]),
+    ]
+    expect ingest_mail(mails.map(text => in_mailbox(text))) == CommandResult {
+      stdout: "ignored {named(1, "news")}: no snapshot is attached\n"
+        + "ignored mail 2 subject hello: no snapshot is attached\n"
+        + "stored serial 1 as base: {named(3, "good")}\n"
+        + "1 stored, 0 duplicate, 0 refused\n",
     }
   })
 }

@@ -12,6 +12,10 @@ pub fn attachment(encoding: Str, body: Str) -> Text {
     + "Content-Transfer-Encoding: {encoding}\n\n{body}"
 }
 
+pub fn typed_attachment(content_type: Str, file: [u8]) -> Text {
+  "Content-Type: {content_type}\n{attachment("base64", codec.base64(file))}"
+}
+
 // A message with a covering note, and then these parts.
 pub fn multipart(name: Str, parts: [Text]) -> Text {
   var text = "Message-ID: <{name}@registry.example>\n"
