@@ -226,6 +226,79 @@ test "every mail is accounted for, whatever its headers" (mails: List<(List<Mark
   })
 }
 
+// What a sender may call a file, and whether that makes it a picture or a signature.
+table Label      | content_type: Str                             | is_harmless: Bool {
+  text           | "text/plain; name=image/png"                  | false
+  binary         | "application/octet-stream"                    | false
+  gzip           | "application/gzip"                            | false
+  forwarded      | "message/rfc822"                              | false
+  encrypted      | "application/pkcs7-mime"                      | false
+  longer_type    | "imagery/png"                                 | false
+  longer_subtype | "application/pgp-signatures"                  | false
+  png            | "image/png"                                   | true
+  svg            | "IMAGE/svg+xml; name=logo"                    | true
+  pgp            | "application/pgp-signature"                   | true
+  pkcs7          | "Application/PKCS7-Signature; name=smime.p7s" | true
+  old_pkcs7      | "application/x-pkcs7-signature"               | true
+}
+
+test "a file's type alone decides whether it's harmless" with scenarios {
+  label = each(Label.all)
+  with_tool(() => {
+    result = ingest_mail([in_mailbox(multipart("m", [typed_attachment(label.content_type, "?")]))])
+    expect result.exit_code == if label.is_harmless { 0 } else { 1 }
+  })
+}
+
+type Content = good | malformed | other(OtherBytes)
+type OtherBytes = List<u8> where not it.contains("serial ")
+
+// Where a mail has its files. Only one file can be the whole mail.
+type Shape = side_by_side | nested | whole_mail
+
+fn mail_with(parts: [Text], shape: Shape) -> Text {
+  match shape {
+    :whole_mail if parts.size == 1 => "Message-ID: <m@registry.example>\n{parts[0]}"
+    :nested => multipart("m", [
+      multipart("inner", parts).replace("=cut\n", "=in\n").replace("--cut", "--in"),
+    ])
+    else => multipart("m", parts)
+  }
+}
+
+test "a mail with no snapshot only passes if it has just pictures and signatures" (
+  files: List<(Label, Content)>,
+  shape: Shape,
+  is_marked: Bool,
+) with scenarios {
+  with_tool(() => {
+    parts = List.filled_by(files.size, serial => {
+      (label, content) = files[serial]
+      match content {
+        :good => typed_attachment(label.content_type, snapshot(serial, ""))
+        :malformed => typed_attachment(label.content_type, "serial {serial}\n")
+        :other(bytes) => typed_attachment(label.content_type, bytes)
+      }
+    })
+
+    header = if is_marked { "{Marker.folder_data.header}\n" } else { "" }
+    result = ingest_mail([in_mailbox(header + mail_with(parts, shape))])
+
+    good = files.count(file => file.1 is :good)
+    malformed = files.count(file => file.1 is :malformed)
+    if good + malformed == 0 and files.any(file => not file.0.is_harmless) {
+      expect result == CommandResult {
+        exit_code: 1,
+        stdout: "0 stored, 0 duplicate, 1 refused\n",
+        stderr: refused_for_attachments(1, "m"),
+      }
+    } else {
+      expect result.exit_code == min(malformed, 1)
+      expect result.stdout.ends_with("{good} stored, 0 duplicate, {malformed} refused\n")
+    }
+  })
+}
+
 test "nothing is added to a damaged store" with scenarios {
   with_tool(() => {
     _ = ingest_mail([entry("a", 1, "x 1")])
