@@ -17,10 +17,6 @@
   since it can't be told from old mail. So after 7, 1500000000, 3000000000 and the same 7 again, the
   mirror stays at 3000000000, and refuses 1000000000. The alternative is to record which mail each
   snapshot came in, and to store one that's newer and in a new mail.
-- **Should mail with no recognizable snapshot count as refused?** It's listed, and the run exits with
-  0. That covers an attachment that's empty, compressed, in UTF-16 or begins with a blank line, so a
-  mirror can go stale unnoticed. Beside a good snapshot, such a file isn't even listed. Refusing them
-  would also make any unrelated mail or attachment fail the run.
 - **Which program writes the mailbox?** They differ, and the file doesn't say. A Content-Length is
   trusted, as mutt and Dovecot need, so a sender's own can hide the next mail if it's delivered as
   written. Without one, a record that begins `>From ` loses its `>` unless the writer quoted it again
@@ -42,6 +38,8 @@
 5. A snapshot that was cut short is never taken for one whose records were deleted.
 6. A rebuilt snapshot that doesn't match the original is never passed off as good.
 7. A crash, a full disk or a second run at the same time never damages what's stored.
+8. A run never exits with 0 while a mail has an attachment, other than a picture or a signature, and
+   no snapshot.
 
 ## Other rules
 - A refused mail is recognized by its Message-ID, its Date and its snapshot. A mail with neither
@@ -51,8 +49,15 @@
 - The mailbox has to be a file, and not a pipe, since it's read more than once. It's never changed,
   or locked. Mail may arrive during a run, but a run that finds the mailbox rewritten under it stops
   and exits with 2. Run it again, and disregard any mail that it reported as refused.
-- A mailbox's first message isn't counted or listed if it has an X-IMAP header and no snapshot,
-  since that's where a mail program keeps its own data.
+- An attachment is any part that has a file name or isn't the mail's own plain or HTML text, so a
+  calendar invitation is one. A multipart isn't one itself, and is judged by its parts.
+- Only its Content-Type makes an attachment a picture or a signature. The signatures are
+  `application/pgp-signature`, `application/pkcs7-signature` and `application/x-pkcs7-signature`.
+  A snapshot is read whatever its type.
+- A mail whose attachments have no snapshot is refused once in each run, however many there are,
+  and isn't put in STORE/refused.
+- A mailbox's first message isn't counted or listed if it has an X-IMAP header and would otherwise
+  be ignored, since that's where a mail program keeps its own data.
 - A badly wrapped header is put up with, unless it cuts off a part's header so that a snapshot could
   be missed. Then the mail is refused as damaged.
 - If a mailbox has two different snapshots with one serial, the one that arrived first is stored.

@@ -85,7 +85,11 @@ fn Survey.read_mail(edit self, message: [u8], origin: Origin, offset: Size) {
   claim @queue.stored == old @queue.stored
 
   files = mail.snapshot_files(message) catch e {
-    @refuse(origin, "it's damaged: {e}")
+    match e {
+      mail.UnreadableAttachments(_) => @refuse(origin, "none of its attachments is a snapshot")
+      else => @refuse(origin, "it's damaged: {e}")
+    }
+
     return
   }
 

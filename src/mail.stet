@@ -27,8 +27,11 @@ pub fn origin(number: Int, message: [u8]) -> Origin {
   }
 }
 
-// Returns the decoded attachments that are meant as snapshots. It fails for a damaged mail, since
-// the damage may be hiding one.
+pub data UnreadableAttachments {}
+
+// Returns the decoded attachments that are meant as snapshots. It's only empty for a mail that's
+// safe to ignore. So it fails for a damaged mail, since the damage may be hiding a snapshot, and
+// for one that has no snapshot but another file, which may be one in a form that can't be read.
 pub fn snapshot_files(message: [u8]) -> List<List<u8>> {
   (root, problems) = mime.parse(message, mime.Limits {})
 
@@ -52,7 +55,19 @@ pub fn snapshot_files(message: [u8]) -> List<List<u8>> {
     }
   }
 
+  if files.is_empty() and not root.attachments().all(part => is_picture_or_signature(part)) {
+    fail UnreadableAttachments {}
+  }
+
   files
+}
+
+fn is_picture_or_signature(part: mime.Part) -> Bool {
+  match part.headers.content_type() {
+    "application/pgp-signature" => true
+    "application/pkcs7-signature" | "application/x-pkcs7-signature" => true
+    other => other.starts_with("image/")
+  }
 }
 
 // Whether the header stopped short of a blank line, so that the body may begin with the rest of it.

@@ -36,11 +36,11 @@ test "a mail may have a thousand snapshots" {
   expect found(multipart("m", files.map(file => attachment("7bit", file)))) == files
 }
 
-test "a snapshot in the mail's own text, or in a bounced mail, isn't an attachment" {
+test "a snapshot in the mail's own text, or in a bounced mail, isn't read" {
   file = snapshot(1, "a 1")
   bounced = "Content-Type: message/rfc822\n\n{attachment("7bit", file)}"
   expect found("Subject: hello\n\n{file}").is_empty()
-  expect found(multipart("m", [bounced])).is_empty()
+  expect found(multipart("m", [bounced])) fails UnreadableAttachments {}
 }
 
 test "a damaged mail fails" {
@@ -89,8 +89,12 @@ test "wherever a header has a stray line, every snapshot is found or the mail is
   var is_in_header = true, at = 0
   for line in whole.lines() {
     if is_in_header {
-      expect (found(whole[..at] + stray + whole[at..]) catch _ { files[..count].list() })
-        == files[..count]
+      outcome = found(whole[..at] + stray + whole[at..]) catch e {
+        expect e is not UnreadableAttachments(_)
+        files[..count].list()
+      }
+
+      expect outcome == files[..count]
     }
 
     is_in_header = line == "--cut" or (is_in_header and not line.is_empty())
@@ -101,7 +105,7 @@ test "wherever a header has a stray line, every snapshot is found or the mail is
 test "a stray line that can't be hiding a snapshot isn't damage" {
   file = snapshot(1, "a 1")
   expect found("Subject: hello\nNo files today.\n").is_empty()
-  expect found(multipart("m", ["Content-Disposition: attachment"])).is_empty()
+  expect found(multipart("m", ["Content-Disposition: attachment"])) fails UnreadableAttachments {}
   expect found(multipart("m", ["A note with no header.", attachment("7bit", file)])) == [file]
 }
 
