@@ -156,6 +156,63 @@ test "pictures, signatures and the files beside a snapshot aren't refused" with 
   })
 }
 
+fn refused_for_line(number: Int, name: Str, line_number: Int) -> Text {
+  "refused {named(number, name)}: its snapshot is malformed: "
+    + "line {line_number} looks like the start or the end of a snapshot\n"
+}
+
+test "a cut snapshot is refused, even with another appended" with scenarios {
+  with_tool(() => {
+    appended = in_mailbox(message("b", "serial 2\na 1\n{snapshot(3, "z 1")}"))
+    expect ingest_mail([entry("a", 1, "a 1;b 1;c 1"), appended]) == CommandResult {
+      exit_code: 1,
+      stdout: "stored serial 1 as base: {named(1, "a")}\n1 stored, 0 duplicate, 1 refused\n",
+      stderr: refused_for_line(2, "b", 3),
+    }
+  })
+}
+
+test "a record may resemble a first or last line, but not pass for one" with scenarios {
+  with_tool(() => {
+    _ = ingest_mail([entry("a", 1, "a 1;b 1;c 1")])
+    result = ingest_mail([
+      entry("b", 4, "a 1;end of snapshot x"),
+      in_mailbox(message("c", "serial 5\n\u{feff}serial 006\r\na 1\r\nend of snapshot\r\n")),
+      entry("d", 7, "serial none"),
+      entry("e", 8, "serial 12 x;end of life"),
+    ])
+    expect result == CommandResult {
+      exit_code: 1,
+      stdout: "stored serial 7 as journal-000001: {named(3, "d")}\n"
+        + "stored serial 8 as journal-000002: {named(4, "e")}\n"
+        + "2 stored, 0 duplicate, 2 refused\n",
+      stderr: refused_for_line(1, "b", 3) + refused_for_line(2, "c", 2),
+    }
+
+    expect run_command("rebuild db") == printed(8, "end of life;serial 12 x")
+  })
+}
+
+test "a store still works if it holds records that are refused in the mail" with scenarios {
+  with_tool(() => {
+    write_file(
+      "db/base",
+      "original 1 sha256 f199afac572158a1bf11f3281cff6a86777d46a98db65aa8ba171a55812e8ba9\n"
+        + snapshot(1, "serial 9"),
+    )
+    write_file(
+      "db/journal-000001",
+      "original 2 sha256 23e807f86241361a33d9d7e5f85f350a2c9a12cc0508bf15ca3e608c9eb89778\n"
+        + "journal 1 to 2\nadd end of snapshots\nchange serial 8\nend of journal\n",
+    )
+
+    expect ingest_mail([entry("c", 3, "x 1")]).exit_code == 0
+    expect run_command("verify db").exit_code == 0
+    expect stored_snapshots()
+      == [snapshot(1, "serial 9"), snapshot(2, "end of snapshots;serial 8"), snapshot(3, "x 1")]
+  })
+}
+
 test "a mailbox may be empty, but has to be an mbox file" with scenarios {
   with_tool(() => {
     expect ingest_mail([]) == CommandResult { stdout: "0 stored, 0 duplicate, 0 refused\n" }
