@@ -119,6 +119,13 @@ spec fn has_just(records: Records, lines: [Str]) -> Bool {
     }
 }
 
+// Whether only blank lines follow a closing line.
+spec fn ends_once_closed(lines: [Str]) -> Bool {
+  every at in 1..lines.size {
+    if lines[..at].has(closing) { lines[at].is_blank() }
+  }
+}
+
 pub fn parse(content: [u8]) -> Snapshot {
   // It's only accepted with its closing line, and then no record is lost, altered or made up.
   claim if succeeds {
@@ -134,6 +141,10 @@ pub fn parse(content: [u8]) -> Snapshot {
 fn parse_lines(lines: [Str]) -> Snapshot {
   proved require every line in lines { not line.has('\n') }
   claim if succeeds { lines.has(closing) and has_just(result.records, lines[1..]) }
+  claim if succeeds {
+    parse_opening(lines[0]) == result.serial and ends_once_closed(lines)
+  }
+
   claim every snapshot: Snapshot {
     if lines == snapshot.lines() { succeeds and result == snapshot }
   }
@@ -145,7 +156,8 @@ fn parse_lines(lines: [Str]) -> Snapshot {
   for index, line in lines {
     invariant every key, rest in records { is_record(key, rest) }
     invariant has_just(records, lines[1..max(index, 1)])
-    invariant if is_closed { lines.has(closing) }
+    invariant is_closed == lines[..index].has(closing)
+    invariant ends_once_closed(lines[..index])
     invariant every snapshot: Snapshot {
       if lines == snapshot.lines() {
         is_closed == (index == lines.size) and every key: Text {
@@ -225,6 +237,30 @@ pub proof fn reads_back(snapshot: Snapshot) {
   claim parse(snapshot.render()) == snapshot
 
   text_lines.splits_back(snapshot.lines())
+}
+
+// A snapshot that's cut after any line before its closing one is refused.
+pub proof fn a_cut_is_refused(whole: Str, kept: Str, lost: Str) {
+  require whole == kept + lost and kept.ends_with("\n") and lost.bytes.line_list().has(closing)
+  claim if parse(whole) succeeds { parse(kept) fails }
+
+  text_lines.splits_after_line(whole, kept, lost)
+  spec lines = whole.lines()
+  spec count = kept.lines().size
+  prove lines[..count] == kept.lines()
+  prove lines[count..].has(closing)
+  spec at = count + (lost.bytes.line_list().find(closing) else 0)
+  prove at < lines.size and lines[at] == closing
+  prove not lines[at].is_blank()
+  prove if ends_once_closed(lines) { not lines[..at].has(closing) }
+  prove if ends_once_closed(lines) { not kept.lines().has(closing) }
+  prove whole.bytes.utf8() == whole and kept.bytes.utf8() == kept
+}
+
+// So are any lines at all that have a whole snapshot appended to them.
+pub proof fn appending_is_refused(sent: Str, start: Str, whole: Str) {
+  require sent == start + whole and start.ends_with("\n")
+  claim if parse(whole) succeeds { parse(sent) fails }
 }
 
 // The order in which the records came makes no difference to the text, and so none to the digest.

@@ -33,6 +33,56 @@ test "a snapshot that's cut short anywhere is refused" {
   expect parse(sample[..each(0..sample.size - 1)]) fails _
 }
 
+// Lines that resemble a snapshot's first or last one, and whether the mail may have them as
+// records.
+table Lookalike | line: Str                  | is_allowed: Bool {
+  first         | "serial 3"                 | false
+  padded        | "serial  0004294967295\t"  | false
+  marked        | "\u{feff}serial 0"         | false
+  marked_twice  | "\u{feff}\u{feff}serial 0" | true
+  tabbed        | "serial\t3"                | true
+  too_large     | "serial 4294967296"        | true
+  word          | "serial none"              | true
+  two_words     | "serial 12 x"              | true
+  longer_last   | "end of snapshots"         | false
+  spaced_last   | "end of snapshot "         | false
+  shorter_last  | "end of snapsho"           | true
+  inner_last    | "a end of snapshot"        | true
+}
+
+test "only a record that could pass for a first or last line is refused" {
+  record = each(Lookalike.all)
+  text = "serial 1\nz 1\n\n{record.line}\nend of snapshot\n"
+  if record.is_allowed {
+    expect parse(text).records.size == 2
+  } else {
+    expect (parse(text).render() catch e { "{e}" })
+      == "line 4 looks like the start or the end of a snapshot"
+  }
+}
+
+data Export { has_mark: Bool, serial: Serial, records: FewRecords, has_cr: Bool }
+type FewRecords = List<Lookalike> where it.size <= 3
+
+fn Export.text(self) -> Text {
+  lines = ["serial {@serial}"] + @records.map(record => "{record.line}") + ["end of snapshot\n"]
+  text = if @has_mark { "\u{feff}{lines.join("\n")}" } else { lines.join("\n") }
+  if @has_cr { text.replace("\n", "\r\n") } else { text }
+}
+
+test "no cut is accepted, nor one after a line with a snapshot appended" (
+  cut: Export,
+  next: Export,
+) {
+  text = cut.text()
+  _ = parse(text) catch _ { return }
+  for size in 0..text.trim_end().size {
+    kept = text.bytes[..size]
+    expect parse(kept) fails _
+    if kept.ends_with("\n") { expect parse(concat([kept, next.text()])) fails _ }
+  }
+}
+
 test "whatever is accepted reads back the same" (serial: Serial, lines: List<Text>) {
   snapshot = parse("serial {serial}\n{lines.join("\n")}\nend of snapshot\n") catch _ { return }
   expect parse(snapshot.render()) == snapshot
