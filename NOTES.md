@@ -3,11 +3,6 @@
 ## Open questions
 - **What does a snapshot look like?** SPEC.md gives no format, so README.md defines one: a serial,
   a line for each keyed record, and a closing line. The order of the records isn't kept.
-- **Should a snapshot's closing line give a count of its records?** Without one, rule 5 has a gap. If
-  a record's own line begins with `end of snapshot`, and the text is cut at just that byte, it looks
-  whole. A multipart mail that's cut there is refused, but not a file that was cut before it was
-  attached, or a mail that's nothing but the snapshot. A cut text with another snapshot appended looks
-  whole too, if they share no key. Only a change of format would close these.
 - **Is mail that arrives out of order late, or going backwards?** SPEC.md asks both for ordering and
   for refusal. Snapshots that one run finds together are put in order, and "already applied" means
   stored by an earlier run. So 5, 7, 6 in one run stores all three, but 6 is refused if an earlier
@@ -35,7 +30,9 @@
 3. Every stored snapshot is newer than the one before it. One that goes backwards is refused, its
    mail is named, and it never changes the base copy or a journal.
 4. Running over the same mail again stores nothing more.
-5. A snapshot that was cut short is never taken for one whose records were deleted.
+5. A snapshot that was cut short is never taken for one whose records were deleted. No acceptable
+   snapshot, cut after any line before its closing one, is accepted, even with a whole snapshot
+   appended. The one exception is a text that's cut in mid-line and has another appended.
 6. A rebuilt snapshot that doesn't match the original is never passed off as good.
 7. A crash, a full disk or a second run at the same time never damages what's stored.
 8. A run never exits with 0 while a mail has an attachment, other than a picture or a signature, and
@@ -60,6 +57,8 @@
   be ignored, since that's where a mail program keeps its own data.
 - A badly wrapped header is put up with, unless it cuts off a part's header so that a snapshot could
   be missed. Then the mail is refused as damaged.
+- A malformed snapshot's reason names its first bad line. One with a record that looks like a first or
+  last line is refused even if the store already holds that snapshot, and isn't counted as a duplicate.
 - If a mailbox has two different snapshots with one serial, the one that arrived first is stored.
 - Only `verify` checks the whole store. `rebuild` passes over a wrong record or digest that doesn't
   affect the snapshot that it prints, but not a file on the way that's missing or malformed. With

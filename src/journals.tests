@@ -1,5 +1,5 @@
 fn snapshot(serial: Serial, lines: Str) -> Snapshot {
-  snapshots.parse("serial {serial}\n{lines}\nend of snapshot\n")
+  snapshots.parse("serial {serial}\n{lines}\nend of snapshot\n", :store)
 }
 
 fn sample() -> Journal {

@@ -42,10 +42,14 @@ pub fn Snapshot.remove(edit self, key: Str) { @records.swap_remove(key) }
 // A serial alone doesn't identify a snapshot, since it comes around again.
 pub data Id { serial: Serial, digest: Text }
 
+// Where a text comes from. The store may hold records that would be refused in the mail.
+pub type Source = mail | store
+
 pub type FormatError =
   | not_utf8
   | bad_serial
   | bad_record(line_number: Int)
+  | start_or_end(line_number: Int)
   | repeated_key(line_number: Int)
   | text_after_end(line_number: Int)
   | cut_short
@@ -56,6 +60,7 @@ pub FormatError is Shown {
       :not_utf8 => "it isn't UTF-8"
       :bad_serial => "line 1 isn't \"serial\" and a number from 0 to 4294967295"
       :bad_record(number) => "line {number} begins with a blank or has a carriage return in it"
+      :start_or_end(number) => "line {number} looks like the start or the end of a snapshot"
       :repeated_key(number) => "line {number} repeats an earlier record's key"
       :text_after_end(number) => "line {number} comes after \"end of snapshot\""
       :cut_short => "it stops before \"end of snapshot\""
@@ -107,6 +112,13 @@ pub fn parse_opening(line: Str) -> Serial? {
   serials.parse((try line.strip_prefix(opening)).trim())
 }
 
+// Whether this would be accepted as a text's first line, where a byte order mark is dropped.
+fn can_be_first(line: Str) -> Bool { parse_opening(line.trim_prefix("\u{feff}")) is not none }
+
+// A record like this could hide a cut. It may be where another snapshot was appended, or the text
+// could be cut in the middle of it and look closed.
+fn looks_like_start_or_end(line: Str) -> Bool { can_be_first(line) or line.starts_with(closing) }
+
 // Whether there's a record for each of these lines that can be one, and there are no others.
 spec fn has_just(records: Records, lines: [Str]) -> Bool {
   (every key, rest in records {
@@ -126,7 +138,7 @@ spec fn ends_once_closed(lines: [Str]) -> Bool {
   }
 }
 
-pub fn parse(content: [u8]) -> Snapshot {
+pub fn parse(content: [u8], source: Source = :mail) -> Snapshot {
   // It's only accepted with its closing line, and then no record is lost, altered or made up.
   claim if succeeds {
     content.utf8() is some(text)
@@ -135,18 +147,27 @@ pub fn parse(content: [u8]) -> Snapshot {
   }
 
   text = content.utf8() else fail FormatError.not_utf8
-  parse_lines(text.lines())
+  parse_lines(text.lines(), source)
 }
 
-fn parse_lines(lines: [Str]) -> Snapshot {
+fn parse_lines(lines: [Str], source: Source) -> Snapshot {
   proved require every line in lines { not line.has('\n') }
   claim if succeeds { lines.has(closing) and has_just(result.records, lines[1..]) }
   claim if succeeds {
     parse_opening(lines[0]) == result.serial and ends_once_closed(lines)
   }
 
+  claim if succeeds and source is :mail {
+    every line in lines[1..] { not can_be_first(line) }
+  }
+
   claim every snapshot: Snapshot {
-    if lines == snapshot.lines() { succeeds and result == snapshot }
+    if lines == snapshot.lines() {
+      if source is :store
+          or not lines[1..lines.size - 1].any(line => looks_like_start_or_end(line)) {
+        succeeds and result == snapshot
+      }
+    }
   }
 
   first = lines.first() else fail FormatError.bad_serial
@@ -158,6 +179,10 @@ fn parse_lines(lines: [Str]) -> Snapshot {
     invariant has_just(records, lines[1..max(index, 1)])
     invariant is_closed == lines[..index].has(closing)
     invariant ends_once_closed(lines[..index])
+    invariant if source is :mail {
+      every at in 1..index { not can_be_first(lines[at]) }
+    }
+
     invariant every snapshot: Snapshot {
       if lines == snapshot.lines() {
         is_closed == (index == lines.size) and every key: Text {
@@ -179,6 +204,10 @@ fn parse_lines(lines: [Str]) -> Snapshot {
       is_closed = true
     } else {
       (key, rest) = parse_record(line) else fail FormatError.bad_record(line_number)
+      if source is :mail and looks_like_start_or_end(line) {
+        fail FormatError.start_or_end(line_number)
+      }
+
       if records.put(key, rest) is not none { fail FormatError.repeated_key(line_number) }
     }
   }
@@ -234,7 +263,7 @@ pub fn Snapshot.id(self) -> Id {
 
 // A snapshot's text always reads back as the same snapshot.
 pub proof fn reads_back(snapshot: Snapshot) {
-  claim parse(snapshot.render()) == snapshot
+  claim parse(snapshot.render(), :store) == snapshot
 
   text_lines.splits_back(snapshot.lines())
 }
@@ -261,6 +290,17 @@ pub proof fn a_cut_is_refused(whole: Str, kept: Str, lost: Str) {
 pub proof fn appending_is_refused(sent: Str, start: Str, whole: Str) {
   require sent == start + whole and start.ends_with("\n")
   claim if parse(whole) succeeds { parse(sent) fails }
+
+  text_lines.splits_after_line(sent, start, whole)
+  spec lines = sent.lines()
+  spec at = start.lines().size
+  prove whole.bytes.utf8() == whole and sent.bytes.utf8() == sent
+  if whole.lines().size > 0 {
+    prove 1 <= at < lines.size and lines[at] == whole.bytes.line_list()[0]
+    prove lines[at].trim_prefix("\u{feff}") == whole.lines()[0]
+    prove lines[1..][at - 1] == lines[at]
+    prove if parse_opening(whole.lines()[0]) is not none { can_be_first(lines[at]) }
+  }
 }
 
 // The order in which the records came makes no difference to the text, and so none to the digest.

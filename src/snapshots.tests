@@ -84,6 +84,8 @@ test "no cut is accepted, nor one after a line with a snapshot appended" (
 }
 
 test "whatever is accepted reads back the same" (serial: Serial, lines: List<Text>) {
-  snapshot = parse("serial {serial}\n{lines.join("\n")}\nend of snapshot\n") catch _ { return }
-  expect parse(snapshot.render()) == snapshot
+  source = each(Source.all)
+  text = "serial {serial}\n{lines.join("\n")}\nend of snapshot\n"
+  snapshot = parse(text, source) catch _ { return }
+  expect parse(snapshot.render(), source) == snapshot
 }

@@ -83,7 +83,7 @@ fn read_body(folder: Path, number: Int) -> List<u8> {
 
 fn read_base(folder: Path) -> Snapshot {
   body = read_body(folder, 0)
-  snapshots.parse(body) catch _ { fail Damage { number: 0, flaw: :malformed } }
+  snapshots.parse(body, :store) catch _ { fail Damage { number: 0, flaw: :malformed } }
 }
 
 fn read_journal(folder: Path, number: Int, before: Snapshot) -> Journal {

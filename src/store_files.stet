@@ -63,7 +63,7 @@ pub fn stores(content: [u8], latest: Snapshot?, snapshot: Snapshot) -> Bool {
   if parse_header(first_line) != snapshot.id() { return false }
 
   match latest {
-    none => (snapshots.parse(body) catch _ { return false }) == snapshot
+    none => (snapshots.parse(body, :store) catch _ { return false }) == snapshot
     some(before) => leads_to(body, before, snapshot)
   }
 }
