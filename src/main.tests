@@ -222,6 +222,31 @@ test "a mailbox may be empty, but has to be an mbox file" with scenarios {
   })
 }
 
+// In these two, the second mail has the snapshot in Base64, which the mailbox can't affect.
+test "a body whose Content-Length ends at a separator is read as it's stored" with scenarios {
+  with_tool(() => {
+    records = ">From a;From ops@r Thu Jan  7 00:00:00 2027"
+    file = snapshot(1, records)
+    measured = in_mailbox("Content-Length: {file.size}\n{attachment("7bit", file)}")
+    expect ingest_mail([measured, entry("b", 1, records)]) == CommandResult {
+      stdout: "stored serial 1 as base: mail 1\n1 stored, 1 duplicate, 0 refused\n",
+    }
+
+    expect run_command("rebuild db") == printed(1, records)
+  })
+}
+
+test "without a Content-Length, a quoted From line loses one >" with scenarios {
+  with_tool(() => {
+    quoted = in_mailbox(attachment("7bit", snapshot(1, ">From a;>>From b")))
+    expect ingest_mail([quoted, entry("b", 1, "From a;>From b")]) == CommandResult {
+      stdout: "stored serial 1 as base: mail 1\n1 stored, 1 duplicate, 0 refused\n",
+    }
+
+    expect run_command("rebuild db") == printed(1, ">From b;From a")
+  })
+}
+
 test "the message in which a mail program keeps its own data isn't counted" with scenarios {
   with_tool(() => {
     own_data = "Subject: DON'T DELETE THIS MESSAGE -- FOLDER INTERNAL DATA\nX-IMAP: 1 2\n\n"
