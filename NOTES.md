@@ -1,27 +1,7 @@
 # Notes
 
 ## Open questions
-- **What does a snapshot look like?** SPEC.md gives no format, so README.md defines one: a serial,
-  a line for each keyed record, and a closing line. The order of the records isn't kept.
-- **Is mail that arrives out of order late, or going backwards?** SPEC.md asks both for ordering and
-  for refusal. Snapshots that one run finds together are put in order, and "already applied" means
-  stored by an earlier run. So 5, 7, 6 in one run stores all three, but 6 is refused if an earlier
-  run stored 7. Large jumps count as they arrive, just as if each had a run of its own. So with 100
-  stored, 2147483708 and then 50 are both stored, though 50 alone would be refused.
-- **If a serial comes around again with the same records, is it a duplicate?** It's skipped as one,
-  since it can't be told from old mail. So after 7, 1500000000, 3000000000 and the same 7 again, the
-  mirror stays at 3000000000, and refuses 1000000000. The alternative is to record which mail each
-  snapshot came in, and to store one that's newer and in a new mail.
-- **Which program writes the mailbox?** They differ, and the file doesn't say. A Content-Length is
-  trusted, as mutt and Dovecot need, so a sender's own can hide the next mail if it's delivered as
-  written. Without one, a record that begins `>From ` loses its `>` unless the writer quoted it again
-  or the attachment is in Base64. Knowing the writer would settle both.
-- **Should the store notice what's deleted from it?** If its last journals are deleted, `verify` still
-  passes, and an older snapshot is accepted. If a line of STORE/refused is lost, or a digit of its key
-  is altered, that mail is judged afresh. Noticing would take a record that's kept somewhere else.
-- **Who may send a snapshot?** SPEC.md doesn't say, so the sender isn't checked. Anyone who can put
-  mail in the mailbox can add a snapshot, and one with a serial far ahead gets all the real ones
-  refused. So filter the mail first.
+None.
 
 ## Rules that must always hold
 1. A serial is newer than another exactly when it's ahead by more than 0 and less than 2^31, modulo
@@ -39,6 +19,12 @@
    no snapshot.
 
 ## Other rules
+- Snapshots that one run finds together are put in order, and "already applied" means stored by an
+  earlier run. So 5, 7, 6 in one run stores all three, but 6 is refused if an earlier run stored 7.
+- Large jumps count as they arrive, just as if each had a run of its own. So with 100 stored,
+  2147483708 and then 50 are both stored, though 50 alone would be refused.
+- A stored serial that comes around again with the same records is a duplicate. So after 7,
+  1500000000, 3000000000 and the same 7 again, the mirror stays at 3000000000, and refuses 1000000000.
 - A refused mail is recognized by its Message-ID, its Date and its snapshot. A mail with neither
   header can't be told from a later one with the same snapshot.
 - If STORE/refused is a symbolic link, or has a line that's neither blank nor a key and a reason,
