@@ -298,7 +298,6 @@ pub proof fn appending_is_refused(sent: Str, start: Str, whole: Str) {
   if whole.lines().size > 0 {
     prove 1 <= at < lines.size and lines[at] == whole.bytes.line_list()[0]
     prove lines[at].trim_prefix("\u{feff}") == whole.lines()[0]
-    prove lines[1..][at - 1] == lines[at]
     prove if parse_opening(whole.lines()[0]) is not none { can_be_first(lines[at]) }
   }
 }

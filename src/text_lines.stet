@@ -17,18 +17,8 @@ pub proof fn splits_back(lines: [List<u8>]) {
   }
 }
 
-proof fn splits_at_line(start: [u8], rest: [u8]) {
-  require start.size == 0 or start.ends_with("\n")
-  claim (start + rest).line_list() == start.line_list() + rest.line_list()
-  decreases start.size
-
-  if start.size > 0 { splits_at_line(start[start.find_or_end('\n') + 1..], rest) }
-}
-
 // A byte order mark is only dropped from the very start, so `rest` keeps its own.
 pub proof fn splits_after_line(text: Str, start: Str, rest: Str) {
   require text == start + rest and start.ends_with("\n")
   claim start.lines().size > 0 and text.lines() == start.lines() + rest.bytes.line_list()
-
-  splits_at_line(start, rest)
 }
