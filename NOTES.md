@@ -32,8 +32,8 @@ None.
 - The mailbox has to be a file, and not a pipe, since it's read more than once. It's never changed,
   or locked. Mail may arrive during a run, but a run that finds the mailbox rewritten under it stops
   and exits with 2. Run it again, and disregard any mail that it reported as refused.
-- An attachment is any part that has a file name or isn't the mail's own plain or HTML text, so a
-  calendar invitation is one. A multipart isn't one itself, and is judged by its parts.
+- An attachment is any part that has a file name, is marked as one, or isn't the mail's own plain or
+  HTML text, so a calendar invitation is one. A multipart is judged by its parts alone.
 - Only its Content-Type makes an attachment a picture or a signature. The signatures are
   `application/pgp-signature`, `application/pkcs7-signature` and `application/x-pkcs7-signature`.
   A snapshot is read whatever its type.
@@ -43,8 +43,8 @@ None.
   be ignored, since that's where a mail program keeps its own data.
 - A badly wrapped header is put up with, unless it cuts off a part's header so that a snapshot could
   be missed. Then the mail is refused as damaged.
-- A malformed snapshot's reason names its first bad line. One with a record that looks like a first or
-  last line is refused even if the store already holds that snapshot, and isn't counted as a duplicate.
+- Of a snapshot's bad lines, only the first is reported. A snapshot with a record that looks like a
+  first or last line is refused even if the store already holds it, and isn't a duplicate.
 - If a mailbox has two different snapshots with one serial, the one that arrived first is stored.
 - Only `verify` checks the whole store. `rebuild` passes over a wrong record or digest that doesn't
   affect the snapshot that it prints, but not a file on the way that's missing or malformed. With
