@@ -17,6 +17,9 @@ None.
 7. A crash, a full disk or a second run at the same time never damages what's stored.
 8. A run never exits with 0 while a mail has an attachment, other than a picture or a signature, and
    no snapshot.
+9. No snapshot is stored against the policy, unless that very snapshot was accepted.
+10. A held snapshot never changes the base copy or a journal, and never gets another snapshot refused.
+11. Without `--accept`, a held mail is never stored, even after a crash.
 
 ## Other rules
 - Snapshots that one run finds together are put in order, and "already applied" means stored by an
@@ -27,8 +30,20 @@ None.
   1500000000, 3000000000 and the same 7 again, the mirror stays at 3000000000, and refuses 1000000000.
 - A refused mail is recognized by its Message-ID, its Date and its snapshot. A mail with neither
   header can't be told from a later one with the same snapshot.
-- If STORE/refused is a symbolic link, or has a line that's neither blank nor a key and a reason,
-  `ingest` changes nothing, and exits with 2.
+- If STORE/refused or STORE/held is a symbolic link, or has a line that's neither blank nor a key and
+  a reason, `ingest` and `preview` change nothing, and exit with 2.
+- `ingest` does the same if STORE/policy is a symbolic link, or can't be read. `preview` doesn't read it.
+- In the policy, any blanks may surround the words of a setting, but a comment's `#` has to be the
+  line's first character. A sender is one bare address, so `sender <ops@r>` is a wrong line.
+- A From header has more than one address if there's another after its first `<…>`, even with no comma.
+  What comes before the `<` is a display name, so `eve@x <ops@r>` is from ops@r.
+- Copies of one mail are judged as the first of them is, even if their From headers differ.
+- A snapshot from an unlisted sender is held, and not refused, even if its serial goes backwards.
+- The reason for deletions always says `records`, as in `deletes 1 of 1 records`.
+- `--accept` goes by the first held mail that has the snapshot. If the rules for serials refuse it, it's
+  refused and no longer held, and the held snapshots after it are still judged afresh.
+- A mail stays in STORE/held once it's stored. So if an `--accept` run is interrupted, what it hadn't
+  stored is still held, and so is what it had if those journals are deleted. Accept the first of them.
 - The mailbox has to be a file, and not a pipe, since it's read more than once. It's never changed,
   or locked. Mail may arrive during a run, but a run that finds the mailbox rewritten under it stops
   and exits with 2. Run it again, and disregard any mail that it reported as refused.
@@ -50,8 +65,9 @@ None.
   affect the snapshot that it prints, but not a file on the way that's missing or malformed. With
   `--serial` that includes the first lines of later files, so use `--journal` to get past those.
 - `ingest` checks the latest snapshot, the serial of each, and any stored one whose serial comes in a
-  new mail with what seem to be other records. If that one is damaged, it saves nothing and exits
-  with 3, though it may already have reported the mail as refused.
+  new or held mail with what seem to be other records. If that one is damaged, it saves nothing and
+  exits with 3, though it may already have reported the mail as refused. `preview` checks the same
+  for its own snapshot.
 - If the store's last journals are deleted, it just has a shorter history, and `ingest` makes them
   again from the mail. A file that's missing before the last is damage.
 - If standard output can't be written, `ingest` and `verify` exit with 101. A closed pipe ends any
