@@ -1,6 +1,8 @@
 import io
 import system { FakeDisk }
+import ./arrivals { Arrival }
 import ./sample_mail { attachment, entry, in_mailbox, multipart, snapshot }
+import ./snapshots { Snapshot }
 
 with Fs, Disk, FileInfo, FileControl = FakeDisk.new()
 
@@ -14,7 +16,7 @@ test "a mailbox that's rewritten between the two readings is noticed" {
   second = entry("b", 2, "x 2")
   io.save("mail", first + second)
   mailbox = Mailbox.open("mail")
-  arrival = survey_mailbox(mailbox, store.Writer.open("db"), Refusals()).accepted[1]
+  arrival = survey_mailbox(mailbox).arrivals[1]
   expect read_again(mailbox, arrival) == snapshots.parse(snapshot(2, "x 2"))
 
   file = io.open_to_write("mail")
