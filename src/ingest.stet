@@ -5,6 +5,7 @@ import ./arrivals { SecondReading, Survey, survey_mailbox }
 import ./mail { Origin }
 import ./mailboxes { Mailbox, MailboxChanged }
 import ./plans { Past, Plan }
+import ./policies
 import ./refusals
 import ./store
 
@@ -20,6 +21,7 @@ pub fn run(folder: Path, mailbox_path: Path) -> Totals {
 
   mailbox = Mailbox.open(mailbox_path)
   var writer = store.Writer.open(folder)
+  _ = policies.load(folder)
   past = Past { stored: Set.of(writer.history), refusals: refusals.load(folder) }
   survey = survey_mailbox(mailbox)
   plan = Plan.new(survey.arrivals, writer.latest?.serial, past)

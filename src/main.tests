@@ -865,3 +865,17 @@ test "a second run stores nothing, however the serials wrap" (deliveries: Delive
     }
   })
 }
+
+test "a wrong line in the policy stops ingest, and no other command" with scenarios {
+  with_tool(() => {
+    _ = ingest_mail([entry("a", 1, "x 1")])
+    write_file("db/policy", "max-jump 5\nmax-delete 10\n")
+    before = stored_files()
+    expect ingest_mail([entry("b", 2, "x 2"), entry("old", 0, "x 0")])
+      == failed(2, "line 2 of the policy isn't a valid setting, or repeats an earlier one")
+    expect stored_files() == before and read_file("db/refused") is none
+
+    expect run_command("rebuild db") == printed(1, "x 1")
+    expect run_command("verify db").exit_code == 0
+  })
+}

@@ -1,0 +1,56 @@
+// The administrator's rules for which snapshots may be stored without being accepted first.
+import io
+import ./mail
+
+pub type Jump = Int where 1 <= it <= 2_147_483_647
+pub type Percent = Int where 0 <= it <= 100
+
+// The senders are in lower case. A policy with no settings allows everything.
+pub data Policy { senders: Set<Text> = Set(), max_jump: Jump? = none, max_delete: Percent? = none }
+
+pub data BadLine { number: Int }
+
+pub BadLine is Shown {
+  fn text(self) -> LogLine {
+    "line {@number} of the policy isn't a valid setting, or repeats an earlier one"
+  }
+}
+
+// A Folder follows no link, so one that leads nowhere isn't taken for having no policy.
+pub fn load(folder: Path) -> Policy {
+  store_folder = io.Folder.open_to_read(folder)
+  content = store_folder.read("policy") catch io.Error { reason: :missing, .. } { return Policy {} }
+
+  // A comment may be in any encoding.
+  parse(content.utf8_lossy())
+}
+
+fn parse(text: Str) -> Policy {
+  var policy = Policy {}
+  for index, line in text.lines() {
+    if line.is_blank() or line.starts_with("#") { continue }
+    policy = with_setting(policy, line) else fail BadLine { number: index + 1 }
+  }
+
+  policy
+}
+
+fn with_setting(take policy: Policy, line: Str) -> Policy? {
+  match line.words().list() {
+    ["sender", address] if is_bare_address(address) => policy.senders.add(address.lower_ascii())
+    ["max-jump", digits] if policy.max_jump is none => {
+      policy.max_jump = try Jump.of(try digits.parse_digits(10))
+    }
+    ["max-delete", share] if policy.max_delete is none => {
+      policy.max_delete = try Percent.of(try (try share.strip_suffix("%")).parse_digits(10))
+    }
+    else => return none
+  }
+
+  policy
+}
+
+// No mail could match anything else. U+FFFD stands for any bytes that weren't UTF-8.
+fn is_bare_address(word: Str) -> Bool {
+  mail.only_address(word) == word.lower_ascii() and not word.contains("\u{fffd}")
+}
