@@ -1,15 +1,15 @@
 // Finds the snapshots in a mailbox, and reads them again when they're needed, so that they don't
 // all have to be in memory at once.
+import ./ledgers
 import ./mail { Origin }
 import ./mailboxes { Mailbox }
-import ./refusals
 import ./snapshots { Id, Snapshot }
 
 // Where to find a snapshot again: its mail's offset, and which of that mail's snapshots it is.
 pub data Place { offset: Size, index: Size }
 
 // A snapshot in the mail. Later runs recognize it by `key`.
-pub data Arrival { id: Id, origin: Origin, place: Place, key: Text }
+pub data Arrival { id: Id, origin: Origin, sender: Text?, place: Place, key: Text }
 
 // A ticket is an index in the survey's arrivals.
 pub type Finding = snapshot(ticket: Size) | no_snapshot(Origin) | unreadable(Origin, LogLine)
@@ -38,6 +38,7 @@ fn Survey.read_mail(edit self, message: [u8], origin: Origin, offset: Size) {
   }
 
   if files.is_empty() { @findings.push(:no_snapshot(origin)) }
+  sender = mail.sender(message)
   for index, file in files {
     snapshot = snapshots.parse(file) catch e {
       @findings.push(:unreadable(origin, "its snapshot is malformed: {e}"))
@@ -45,9 +46,9 @@ fn Survey.read_mail(edit self, message: [u8], origin: Origin, offset: Size) {
     }
 
     id = snapshot.id()
-    key = refusals.key(origin, id)
+    key = ledgers.key(origin, id)
     @findings.push(:snapshot(@arrivals.size))
-    @arrivals.push(Arrival { id, origin, place: Place { offset, index }, key })
+    @arrivals.push(Arrival { id, origin, sender, place: Place { offset, index }, key })
   }
 }
 

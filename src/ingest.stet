@@ -2,37 +2,46 @@
 // then reads those snapshots again to store them.
 import system
 import ./arrivals { SecondReading, Survey, survey_mailbox }
+import ./ledgers
 import ./mail { Origin }
 import ./mailboxes { Mailbox, MailboxChanged }
 import ./plans { Past, Plan }
 import ./policies
-import ./refusals
 import ./store
 
-pub data Totals { stored: Int = 0, duplicates: Int = 0, refused: Int = 0 }
+pub data Totals { stored: Int = 0, duplicates: Int = 0, refused: Int = 0, held: Int = 0 }
+
+pub Totals is Shown {
+  fn text(self) -> LogLine {
+    line: LogLine = "{@stored} stored, {@duplicates} duplicate, {@refused} refused"
+    if @held > 0 { "{line}, {@held} held" } else { line }
+  }
+}
 
 pub fn run(folder: Path, mailbox_path: Path) -> Totals {
   // A run that succeeds has saved a file for each snapshot that was put in order.
   claim if succeeds {
-    any Plan.new(_, _, _) returned made {
+    any Plan.new(_, _, _, _) returned made {
       store.Writer.append.calls.size == made.queue.waiting.size and store.Writer.append never failed
     }
   }
 
   mailbox = Mailbox.open(mailbox_path)
   var writer = store.Writer.open(folder)
-  _ = policies.load(folder)
-  past = Past { stored: Set.of(writer.history), refusals: refusals.load(folder) }
+  policy = policies.load(folder)
+  past = Past.load(folder, writer.history)
   survey = survey_mailbox(mailbox)
-  plan = Plan.new(survey.arrivals, writer.latest?.serial, past)
+  plan = Plan.new(survey.arrivals, writer.latest?.serial, past, policy)
   var totals = report_skipped(survey, plan)
 
   // If a stored digest is damaged, that snapshot's own mail looks like another with its serial.
   unsettled = survey.arrivals.filter(arrival => not past.has_settled(arrival))
   writer.check_history(Set.of(unsettled.map(arrival => arrival.id.serial)))
 
-  // This comes before the snapshots, since a new one may make a refused one look newer.
-  if plan.refusals != past.refusals { refusals.save(folder, plan.refusals) }
+  // These come before the snapshots, since a new one may make a refused one look newer, or bring a
+  // held one within the limits.
+  if plan.refusals != past.refusals { ledgers.save(folder, :refused, plan.refusals) }
+  if plan.holds != past.holds { ledgers.save(folder, :held, plan.holds) }
 
   var second_reading =
     SecondReading.new(plan.queue.waiting.map(waiting => survey.arrivals[waiting.ticket]))
@@ -47,6 +56,13 @@ pub fn run(folder: Path, mailbox_path: Path) -> Totals {
     Console.line("stored serial {waiting.serial} as {name}: {arrival.origin}")
   }
 
+  for ticket, arrival in survey.arrivals {
+    :held(reason) = plan.verdicts[ticket] else continue
+    totals.held += 1
+    details = system.unquoted_line("{reason}, sha256 {arrival.id.digest}")
+    Console.line("held {arrival.origin}: {details}")
+  }
+
   totals
 }
 
@@ -58,7 +74,7 @@ fn report_skipped(survey: Survey, plan: Plan) -> Totals {
       :no_snapshot(origin) => Console.line("ignored {origin}: no snapshot is attached")
       :unreadable(origin, reason) => totals.refuse(origin, reason)
       :snapshot(ticket) => match plan.verdicts[ticket] {
-        :queued => {}
+        :queued | :held(_) => {}
         :duplicate => totals.duplicates += 1
         :refused(reason) => {
           totals.refuse(survey.arrivals[ticket].origin, system.unquoted_line(reason))

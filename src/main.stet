@@ -17,9 +17,9 @@ claim never uses files except [
   io.Folder.save,
 ]
 
-// The one file that's ever replaced is the list of refused mail, which has no snapshot's name.
+// Only the lists of refused and held mail are ever replaced, and they have no snapshot's name.
 claim before io.Folder.save(_, name, _, _, _) {
-  name == "refused" and every number: Int { name != store.file_name(number) }
+  (name == "refused" or name == "held") and every number: Int { name != store.file_name(number) }
 }
 
 claim never uses io.save_new except [store.Writer.append]
@@ -41,6 +41,7 @@ Choice is cli.Cli { serial as "--serial N", journal as "--journal N" }
 const exit_refused: u8 = 1
 const exit_failed: u8 = 2
 const exit_damaged: u8 = 3
+const exit_held: u8 = 4
 
 fn Choice.target(self) -> inspect.Target {
   if @serial is some(serial) { return :serial(serial) }
@@ -51,10 +52,8 @@ fn run(command: Command) -> u8 {
   match command {
     :ingest(folder, mailbox) => {
       totals = ingest.run(folder.path(), mailbox.path())
-      Console.line(
-        "{totals.stored} stored, {totals.duplicates} duplicate, {totals.refused} refused"
-      )
-      if totals.refused > 0 { exit_refused } else { 0 }
+      Console.line("{totals}")
+      if totals.held > 0 { exit_held } else if totals.refused > 0 { exit_refused } else { 0 }
     }
     :rebuild(folder, choice) => {
       inspect.rebuild(folder.path(), choice.target())

@@ -4,7 +4,7 @@ import server/scenarios {
   CommandResult, check_concurrent, power_loss, read_file, run_command, write_file,
 }
 import ./sample_mail {
-  attachment, entry, in_mailbox, message, multipart, snapshot, typed_attachment,
+  attachment, digest, entry, entry_from, in_mailbox, message, multipart, snapshot, typed_attachment,
 }
 
 fn with_tool(scene: fn()) { scenarios.run(main, autostart: false, scene) }
@@ -877,5 +877,96 @@ test "a wrong line in the policy stops ingest, and no other command" with scenar
 
     expect run_command("rebuild db") == printed(1, "x 1")
     expect run_command("verify db").exit_code == 0
+  })
+}
+
+// How a report names the mail that `entry_from` made.
+fn named_from(number: Int, from: Str, name: Str) -> Text {
+  "mail {number} from \"{from}\" id \"<{name}@registry.example>\""
+}
+
+fn held(mail: Str, serial: Int, records: Str, reason: Str) -> Text {
+  "held {mail}: serial {serial} {reason}, sha256 {digest(serial, records)}\n"
+}
+
+const unlisted = "has an unlisted sender"
+
+fn last_line(result: CommandResult) -> Text { result.stdout.lines().last() else "" }
+
+test "a snapshot is held unless its mail's one sender is listed" with scenarios {
+  with_tool(() => {
+    write_file("db/policy", "sender ops@r\nsender backup@r\n")
+    result = ingest_mail([
+      entry_from("Registry <OPS@R>", "a", 1, "a 1"),
+      entry_from(`"ops@r" <eve@x>`, "b", 2, "a evil"),
+      entry_from("backup@r", "c", 2, "a 2"),
+      entry("d", 3, "a 3"),
+      entry_from("ops@r, eve@x", "e", 4, "a 4"),
+      entry_from("eve@x", "f", 1, "a 1"),
+    ])
+    expect result == CommandResult {
+      exit_code: 4,
+      stdout: "stored serial 1 as base: {named_from(1, "Registry <OPS@R>", "a")}\n"
+        + "stored serial 2 as journal-000001: {named_from(3, "backup@r", "c")}\n"
+        + held(named_from(2, `\x22ops@r\x22 <eve@x>`, "b"), 2, "a evil", unlisted)
+        + held(named(4, "d"), 3, "a 3", unlisted)
+        + held(named_from(5, "ops@r, eve@x", "e"), 4, "a 4", unlisted)
+        + "2 stored, 1 duplicate, 0 refused, 3 held\n",
+    }
+  })
+}
+
+test "a held mail stays held, until another mail brings its snapshot" with scenarios {
+  with_tool(() => {
+    write_file("db/policy", "sender ops@r\n")
+    stranger = entry("a", 1, "x 1")
+    first = ingest_mail([stranger])
+    expect first.exit_code == 4 and stored_snapshots().is_empty()
+
+    write_file("db/policy", "")
+    expect ingest_mail([stranger.replace("Message-ID", "Status: RO\nMessage-ID")]) == first
+
+    entries = [stranger, entry("b", 1, "x 1")]
+    expect last_line(ingest_mail(entries)) == "1 stored, 0 duplicate, 0 refused, 1 held"
+    expect ingest_mail(entries) == CommandResult { stdout: "0 stored, 2 duplicate, 0 refused\n" }
+  })
+}
+
+test "an unlisted sender's mail is only held if it has a snapshot that's new to the store"
+    with scenarios {
+  with_tool(() => {
+    entries = [entry("a", 10, "x 1"), entry("b", 10, "x 2"), in_mailbox(message("c", "serial 3\n"))]
+    _ = ingest_mail(entries)
+    again = ingest_mail(entries)
+
+    write_file("db/policy", "sender ops@r\n")
+    expect ingest_mail(entries + [entry("old", 9, "x 3")]) == CommandResult {
+      exit_code: 4,
+      stdout: held(named(4, "old"), 9, "x 3", unlisted)
+        + "0 stored, 1 duplicate, 2 refused, 1 held\n",
+      stderr: again.stderr,
+    }
+  })
+}
+
+test "nothing is stored while the list of held mail can't be read" with scenarios {
+  with_tool(() => {
+    write_file("db/policy", "sender ops@r\n")
+    _ = ingest_mail([entry("a", 1, "x 1")])
+    write_file("db/policy", "")
+    tamper("held", " serial", "serial")
+    expect ingest_mail([entry("a", 1, "x 1")])
+      == failed(2, "line 1 of the store's file \"held\" isn't a key and a reason")
+  })
+}
+
+test "an altered digest doesn't get a stored mail held" with scenarios {
+  with_tool(() => {
+    entries = [entry("a", 1, "x 1"), entry("b", 2, "x 2")]
+    _ = ingest_mail(entries)
+    write_file("db/policy", "sender ops@r\n")
+    tamper("base", "sha256 ", "sha256 0")
+    expect ingest_mail(entries) == damaged("base doesn't rebuild to match the original")
+    expect read_file("db/held") is none
   })
 }

@@ -8,6 +8,11 @@ pub type Percent = Int where 0 <= it <= 100
 // The senders are in lower case. A policy with no settings allows everything.
 pub data Policy { senders: Set<Text> = Set(), max_jump: Jump? = none, max_delete: Percent? = none }
 
+// `sender` is what `mail.sender` found.
+pub fn Policy.allows_sender(self, sender: Text?) -> Bool {
+  @senders.is_empty() or (sender is some(address) and @senders.has(address))
+}
+
 pub data BadLine { number: Int }
 
 pub BadLine is Shown {

@@ -1,5 +1,6 @@
 // Builds the mail that the tests read.
 import codec
+import sha256
 
 // `records` has a semicolon between one record and the next.
 pub fn snapshot(serial: Int, records: Str) -> Text {
@@ -31,6 +32,15 @@ pub fn message(name: Str, file: Str) -> Text {
 // An mbox file's entry for a mail with one snapshot. Join these to make a mailbox.
 pub fn entry(name: Str, serial: Int, records: Str) -> Text {
   in_mailbox(message(name, snapshot(serial, records)))
+}
+
+pub fn entry_from(from: Str, name: Str, serial: Int, records: Str) -> Text {
+  in_mailbox("From: {from}\n{message(name, snapshot(serial, records))}")
+}
+
+// The records have to be sorted.
+pub fn digest(serial: Int, records: Str) -> Text {
+  codec.hex(sha256.sha256(snapshot(serial, records)))
 }
 
 pub fn in_mailbox(text: Str) -> Text {
