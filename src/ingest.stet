@@ -21,7 +21,7 @@ pub Totals is Shown {
 pub fn run(folder: Path, mailbox_path: Path) -> Totals {
   // A run that succeeds has saved a file for each snapshot that was put in order.
   claim if succeeds {
-    any Plan.new(_, _, _, _) returned made {
+    any Plan.new(_, _, _, _, _) returned made {
       store.Writer.append.calls.size == made.queue.waiting.size and store.Writer.append never failed
     }
   }
@@ -31,7 +31,7 @@ pub fn run(folder: Path, mailbox_path: Path) -> Totals {
   policy = policies.load(folder)
   past = Past.load(folder, writer.history)
   survey = survey_mailbox(mailbox)
-  plan = Plan.new(survey.arrivals, writer.latest?.serial, past, policy)
+  plan = Plan.new(mailbox, survey.arrivals, writer.latest, past, policy)
   var totals = report_skipped(survey, plan)
 
   // If a stored digest is damaged, that snapshot's own mail looks like another with its serial.

@@ -970,3 +970,98 @@ test "an altered digest doesn't get a stored mail held" with scenarios {
     expect read_file("db/held") is none
   })
 }
+
+fn stored(serial: Int, number: Int, mail: Str) -> Text {
+  "stored serial {serial} as {store.file_name(number)}: {mail}\n"
+}
+
+test "a jump over the limit is held, and stays held when it's no longer one" with scenarios {
+  with_tool(() => {
+    write_file("db/policy", "# limits\n\nmax-jump 5\nmax-delete 50%\n")
+    entries = [
+      entry("a", 4_294_967_294, "a 1;b 1;c 1;d 1"),
+      entry("b", 2_000_000_000, ""),
+      entry("c", 8, "a 3;b 2"),
+      entry("d", 3, "a 2;b 2"),
+      entry("e", 14, "a 4;b 2"),
+    ]
+    holds = held(named(2, "b"), 2_000_000_000, "", "jumps 1999999992 from 8")
+      + held(named(5, "e"), 14, "a 4;b 2", "jumps 6 from 8")
+    expect ingest_mail(entries) == CommandResult {
+      exit_code: 4,
+      stdout: stored(4_294_967_294, 0, named(1, "a"))
+        + stored(3, 1, named(4, "d"))
+        + stored(8, 2, named(3, "c"))
+        + "{holds}3 stored, 0 duplicate, 0 refused, 2 held\n",
+    }
+
+    write_file("db/policy", "")
+    expect ingest_mail(entries + [entry("f", 9, "a 9;b 2"), entry("g", 7, "a 7")])
+      == CommandResult {
+        exit_code: 4,
+        stdout: "{stored(9, 3, named(6, "f"))}{holds}1 stored, 3 duplicate, 1 refused, 2 held\n",
+        stderr: "refused {named(7, "g")}: serial 7 is older than 8, which is already applied\n",
+      }
+  })
+}
+
+// With a limit of 33%, the second and the last two of these are held.
+fn deleting_mail() -> List<Text> {
+  [
+    entry("a", 10, "a 1;b 1;c 1;d 1"),
+    entry("b", 11, ""),
+    entry("c", 11, "a 2;b 2;c 2"),
+    entry("d", 12, "a 2;b 3;e 1"),
+    entry("e", 13, "a 2;b 3;e 2"),
+  ]
+}
+
+test "a mass deletion is held, and a corrected snapshot with its serial is stored" with scenarios {
+  with_tool(() => {
+    write_file("db/policy", "max-delete 33%\n")
+    expect ingest_mail(deleting_mail()) == CommandResult {
+      exit_code: 4,
+      stdout: stored(10, 0, named(1, "a"))
+        + stored(11, 1, named(3, "c"))
+        + held(named(2, "b"), 11, "", "deletes 4 of 4 records")
+        + held(named(4, "d"), 12, "a 2;b 3;e 1", "deletes 1 of 3 records")
+        + held(named(5, "e"), 13, "a 2;b 3;e 2", "deletes 1 of 3 records")
+        + "2 stored, 0 duplicate, 0 refused, 3 held\n",
+    }
+  })
+}
+
+test "with no deletions allowed, records may still be added and changed" with scenarios {
+  with_tool(() => {
+    write_file("db/policy", "max-delete 0%\n")
+    _ = ingest_mail([entry("a", 1, ""), entry("b", 2, "x 1"), entry("c", 3, "x 2")])
+    expect ingest_mail([entry("d", 4, "y 1;z 1")]).stdout
+      == held(named(1, "d"), 4, "y 1;z 1", "deletes 1 of 1 records")
+        + "0 stored, 0 duplicate, 0 refused, 1 held\n"
+    expect stored_snapshots().size == 3
+  })
+}
+
+test "a held snapshot doesn't make another ambiguous, or let a stale one in" with scenarios {
+  with_tool(() => {
+    write_file("db/policy", "max-jump 1000\n")
+    _ = ingest_mail([entry("a", 100, "x 1")])
+    result = ingest_mail([
+      entry("far", 2_000_000_000, ""),
+      entry("farther", 2_147_483_749, ""),
+      entry("b", 101, "x 2"),
+      entry("stale", 50, "x 0"),
+    ])
+    expect last_line(result) == "1 stored, 0 duplicate, 2 refused, 1 held"
+    expect stored_snapshots() == [snapshot(100, "x 1"), snapshot(101, "x 2")]
+  })
+}
+
+test "a copy of a held mail isn't refused for the snapshot that corrected it" with scenarios {
+  with_tool(() => {
+    write_file("db/policy", "max-delete 33%\n")
+    entries = deleting_mail()[..3] + [deleting_mail()[1]]
+    expect last_line(ingest_mail(entries)) == "2 stored, 0 duplicate, 0 refused, 2 held"
+    expect last_line(ingest_mail(entries)) == "0 stored, 2 duplicate, 0 refused, 2 held"
+  })
+}

@@ -1,10 +1,12 @@
 // Decides what becomes of each snapshot in the mailbox.
 import ./arrivals { Arrival }
 import ./ledgers { Reasons }
+import ./mailboxes { Mailbox }
 import ./ordering { Queue, Refusal, Waiting }
 import ./policies { Policy }
+import ./screening
 import ./serials { Serial }
-import ./snapshots { Id }
+import ./snapshots { Id, Snapshot }
 
 // What earlier runs have left in the store.
 pub data Past { stored: Set<Id>, refusals: Reasons, holds: Reasons }
@@ -34,14 +36,24 @@ pub data Plan {
   verdicts: List<Verdict> = [],
 }
 
-pub fn Plan.new(arrivals: [Arrival], latest: Serial?, past: Past, policy: Policy) -> Plan {
-  claim result.queue.stored == latest
+pub fn Plan.new(
+  mailbox: Mailbox,
+  arrivals: [Arrival],
+  latest: Snapshot?,
+  past: Past,
+  policy: Policy,
+) -> Plan {
+  claim if succeeds { result.queue.stored == latest?.serial }
+
+  var holds = past.holds
+  over_limits = screening.find_holds(mailbox, candidates(arrivals, past, policy), latest, policy)
+  for key, reason in over_limits { holds[key] = reason }
 
   var plan = Plan {
-    queue: Queue.new(latest),
+    queue: Queue.new(latest?.serial),
     known: past.stored,
     refusals: past.refusals,
-    holds: past.holds,
+    holds,
   }
 
   for ticket, arrival in arrivals {
@@ -50,6 +62,21 @@ pub fn Plan.new(arrivals: [Arrival], latest: Serial?, past: Past, policy: Policy
   }
 
   plan
+}
+
+// Those that `consider` could put in the queue. Copies of one mail share the fate of the first.
+fn candidates(arrivals: [Arrival], past: Past, policy: Policy) -> List<Arrival> {
+  var seen = Set<Text>(), found = List<Arrival>()
+  for arrival in arrivals {
+    if seen.has(arrival.key) or past.has_settled(arrival) or past.holds.has(arrival.key) {
+      continue
+    }
+
+    seen.add(arrival.key)
+    if policy.allows_sender(arrival.sender) { found.push(arrival) }
+  }
+
+  found
 }
 
 fn Plan.consider(edit self, arrival: Arrival, ticket: Size, policy: Policy) -> Verdict {

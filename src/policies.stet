@@ -1,6 +1,8 @@
 // The administrator's rules for which snapshots may be stored without being accepted first.
 import io
 import ./mail
+import ./serials { Serial }
+import ./snapshots { Snapshot }
 
 pub type Jump = Int where 1 <= it <= 2_147_483_647
 pub type Percent = Int where 0 <= it <= 100
@@ -11,6 +13,22 @@ pub data Policy { senders: Set<Text> = Set(), max_jump: Jump? = none, max_delete
 // `sender` is what `mail.sender` found.
 pub fn Policy.allows_sender(self, sender: Text?) -> Bool {
   @senders.is_empty() or (sender is some(address) and @senders.has(address))
+}
+
+pub fn Policy.allows_jump(self, from: Serial, to: Serial) -> Bool {
+  if @max_jump is some(limit) { to -% from <= limit } else { true }
+}
+
+// How many of a snapshot's keys are gone from the next, and how many it had.
+pub data Deletions { gone: Size, total: Size }
+
+pub fn Deletions.between(before: Snapshot, after: Snapshot) -> Deletions {
+  gone = before.records.count((key, _) => not after.records.has(key))
+  Deletions { gone, total: before.records.size }
+}
+
+pub fn Policy.allows_deletions(self, deletions: Deletions) -> Bool {
+  if @max_delete is some(limit) { deletions.gone * 100 <= deletions.total * limit } else { true }
 }
 
 pub data BadLine { number: Int }

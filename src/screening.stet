@@ -1,0 +1,117 @@
+// Finds the snapshots that are over the policy's limits.
+import ./arrivals { Arrival, SecondReading }
+import ./ledgers { Reasons }
+import ./mailboxes { Mailbox, MailboxChanged }
+import ./ordering { Queue, Waiting }
+import ./policies { Deletions, Policy }
+import ./serials { Serial }
+import ./snapshots { Id, Snapshot }
+
+// Puts the candidates in order, holds the first that's over a limit, and starts again without it,
+// since it may have got others refused, skipped or put in another place. Returns what's held.
+pub fn find_holds(
+  mailbox: Mailbox,
+  candidates: [Arrival],
+  latest: Snapshot?,
+  policy: Policy,
+) -> Reasons {
+  var holds = Reasons()
+  if policy.max_jump is none and policy.max_delete is none { return holds }
+
+  var screen = Screen.new(candidates)
+  loop {
+    order = screen.put_in_order(latest?.serial)
+    (ticket, reason) = screen.first_over_limit(mailbox, order, latest, policy) else return holds
+    holds[candidates[ticket].key] = reason
+    screen.remaining.retain(waiting => waiting.ticket != ticket)
+  }
+}
+
+// A ticket is an index in `candidates`. There's a round for each snapshot that's held, so a round
+// only compares numbers, and nothing is counted twice.
+type Screen {
+  candidates: [Arrival],
+  remaining: List<Waiting>,
+  first_copies: List<Size>,  // For each ticket, the first that has the same snapshot.
+  second_reading: SecondReading,
+  parsed: Map<Size, Snapshot> = Map(),
+  counted: Map<(Size?, Size), Deletions> = Map(),
+}
+
+fn Screen.new(candidates: [Arrival]) -> Screen {
+  var tickets = Map<Id, Size>(), remaining = List<Waiting>(), first_copies = List<Size>()
+  for ticket, arrival in candidates {
+    remaining.push(Waiting { serial: arrival.id.serial, ticket })
+    first_copies.push(tickets.get_or_insert(arrival.id, ticket))
+  }
+
+  second_reading = SecondReading.new(tickets.map((_, ticket) => candidates[ticket]))
+  Screen { candidates, remaining, first_copies, second_reading }
+}
+
+fn Screen.put_in_order(self, latest: Serial?) -> Queue {
+  var queue = Queue.new(latest), is_queued = List.filled(@candidates.size, false)
+  for waiting in @remaining {
+    first_copy = @first_copies[waiting.ticket]
+    if not is_queued[first_copy] { is_queued[first_copy] = queue.offer(waiting) is none }
+  }
+
+  queue
+}
+
+// Returns its ticket, and the reason to hold it.
+fn Screen.first_over_limit(
+  edit self,
+  mailbox: Mailbox,
+  order: Queue,
+  latest: Snapshot?,
+  policy: Policy,
+) -> (Size, Text)? {
+  for place, waiting in order.waiting {
+    Waiting { serial, ticket } = waiting
+    previous = order.waiting.get(place - 1)
+    from = previous?.serial else order.stored else continue  // The base copy isn't measured.
+    if not policy.allows_jump(from, serial) {
+      return (ticket, "serial {serial} jumps {serial -% from} from {from}")
+    }
+
+    if policy.max_delete is none { continue }
+    deletions = @deletions(mailbox, latest, previous?.ticket, ticket)
+    if not policy.allows_deletions(deletions) {
+      return (ticket, "serial {serial} deletes {deletions.gone} of {deletions.total} records")
+    }
+  }
+
+  none
+}
+
+// With no `previous`, it's measured against `latest`.
+fn Screen.deletions(
+  edit self,
+  mailbox: Mailbox,
+  latest: Snapshot?,
+  previous: Size?,
+  ticket: Size,
+) -> Deletions {
+  before = previous.map(other => @first_copies[other])
+  after = @first_copies[ticket]
+  if @counted.get((before, after)) is some(deletions) { return deletions }
+
+  // Snapshots are large, so just these two are kept. One of them is usually needed next.
+  @parsed.retain((other, _) => other == before or other == after)
+  if before is some(other) { @parse(mailbox, other) }
+  @parse(mailbox, after)
+
+  deletions = match before {
+    some(other) => Deletions.between(@parsed[other], @parsed[after])
+    none => Deletions.between(latest else panic("the base copy isn't measured"), @parsed[after])
+  }
+
+  @counted[(before, after)] = deletions
+  deletions
+}
+
+fn Screen.parse(edit self, mailbox: Mailbox, ticket: Size) {
+  if @parsed.has(ticket) { return }
+  @parsed[ticket] = @second_reading.read(mailbox, @candidates[ticket]) else fail MailboxChanged {}
+}
