@@ -6,7 +6,7 @@ import ./ledgers
 import ./mail { Origin }
 import ./mailboxes { Mailbox, MailboxChanged }
 import ./plans { Past, Plan }
-import ./policies
+import ./policies { Policy }
 import ./store
 
 pub data Totals { stored: Int = 0, duplicates: Int = 0, refused: Int = 0, held: Int = 0 }
@@ -18,7 +18,7 @@ pub Totals is Shown {
   }
 }
 
-pub fn run(folder: Path, mailbox_path: Path) -> Totals {
+pub fn run(folder: Path, mailbox_path: Path, accepted: Text? = none) -> Totals {
   // A run that succeeds has saved a file for each snapshot that was put in order.
   claim if succeeds {
     any Plan.new(_, _, _, _, _) returned made {
@@ -27,8 +27,9 @@ pub fn run(folder: Path, mailbox_path: Path) -> Totals {
   }
 
   mailbox = Mailbox.open(mailbox_path)
+  if accepted is not none { plans.require_store(folder) }
   var writer = store.Writer.open(folder)
-  policy = policies.load(folder)
+  policy = Policy { ..policies.load(folder), accepted }
   past = Past.load(folder, writer.history)
   survey = survey_mailbox(mailbox)
   plan = Plan.new(mailbox, survey.arrivals, writer.latest, past, policy)
@@ -41,7 +42,8 @@ pub fn run(folder: Path, mailbox_path: Path) -> Totals {
   // These come before the snapshots, since a new one may make a refused one look newer, or bring a
   // held one within the limits.
   if plan.refusals != past.refusals { ledgers.save(folder, :refused, plan.refusals) }
-  if plan.holds != past.holds { ledgers.save(folder, :held, plan.holds) }
+  holds = plan.holds_to_save(past)
+  if holds != past.holds { ledgers.save(folder, :held, holds) }
 
   var second_reading =
     SecondReading.new(plan.queue.waiting.map(waiting => survey.arrivals[waiting.ticket]))

@@ -26,9 +26,13 @@ claim never uses io.save_new except [store.Writer.append]
 
 // Turns registry snapshots that came by email into a base copy and journals.
 type Command =
-  | ingest(store: cli.File, mailbox: cli.File)  // store the new snapshots in an mbox file
+  | ingest(store: cli.File, mailbox: cli.File, Waiver)  // store the new snapshots in an mbox file
   | rebuild(store: cli.File, Choice)  // print a stored snapshot, by default the latest
   | verify(store: cli.File)  // check that every snapshot rebuilds to match its original
+
+data Waiver {
+  accept: Text?,  // waive the policy for the held snapshot that has this SHA-256
+}
 
 data Choice {
   serial: Serial?,  // the most recent snapshot that has this serial
@@ -36,6 +40,7 @@ data Choice {
 } where serial is none or journal is none, "--serial and --journal can't be used together"
 
 Command is cli.Cli
+Waiver is cli.Cli { accept as "--accept HEX" }
 Choice is cli.Cli { serial as "--serial N", journal as "--journal N" }
 
 const exit_refused: u8 = 1
@@ -50,8 +55,8 @@ fn Choice.target(self) -> inspect.Target {
 
 fn run(command: Command) -> u8 {
   match command {
-    :ingest(folder, mailbox) => {
-      totals = ingest.run(folder.path(), mailbox.path())
+    :ingest(folder, mailbox, waiver) => {
+      totals = ingest.run(folder.path(), mailbox.path(), waiver.accept)
       Console.line("{totals}")
       if totals.held > 0 { exit_held } else if totals.refused > 0 { exit_refused } else { 0 }
     }

@@ -1065,3 +1065,111 @@ test "a copy of a held mail isn't refused for the snapshot that corrected it" wi
     expect last_line(ingest_mail(entries)) == "0 stored, 2 duplicate, 0 refused, 2 held"
   })
 }
+
+fn accept(serial: Int, records: Str) -> CommandResult {
+  run_command("ingest db mail --accept {digest(serial, records)}")
+}
+
+fn not_held() -> CommandResult {
+  failed(2, "that snapshot isn't held, or isn't in this mailbox")
+}
+
+fn all_files() -> List<Text?> {
+  stored_files() + [read_file("db/refused"), read_file("db/held")]
+}
+
+test "accepting a snapshot lets in those after it, and earlier ones stay held" with scenarios {
+  with_tool(() => {
+    write_file("db/policy", "max-delete 33%\n")
+    _ = ingest_mail(deleting_mail())
+    still_held = held(named(2, "b"), 11, "", "deletes 4 of 4 records")
+    expect accept(12, "a 2;b 3;e 1") == CommandResult {
+      exit_code: 4,
+      stdout: stored(12, 2, named(4, "d"))
+        + stored(13, 3, named(5, "e"))
+        + "{still_held}2 stored, 2 duplicate, 0 refused, 1 held\n",
+    }
+
+    expect accept(12, "a 2;b 3;e 1") == not_held()
+    expect run_command("ingest db mail").stdout
+      == "{still_held}0 stored, 4 duplicate, 0 refused, 1 held\n"
+  })
+}
+
+test "accepting waives all of the policy, for that snapshot alone" with scenarios {
+  with_tool(() => {
+    write_file("db/policy", "sender ops@r\nmax-jump 5\nmax-delete 0%\n")
+    _ = ingest_mail([
+      entry_from("ops@r", "a", 1, "x 1"),
+      entry_from("ops@r", "earlier", 101, "y 2"),
+      entry("b", 100, "y 1"),
+      entry("c", 102, "y 3"),
+      entry_from("ops@r", "d", 100, "y 9"),
+      entry_from("ops@r", "e", 106, "y 4"),
+    ])
+    holds = held(named_from(2, "ops@r", "earlier"), 101, "y 2", "jumps 100 from 1")
+      + held(named(4, "c"), 102, "y 3", unlisted)
+      + held(named_from(6, "ops@r", "e"), 106, "y 4", "jumps 6 from 100")
+    expect accept(100, "y 1").stdout
+      == "{stored(100, 1, named(3, "b"))}{holds}1 stored, 1 duplicate, 1 refused, 3 held\n"
+    expect run_command("ingest db mail").stdout
+      == "{holds}0 stored, 2 duplicate, 1 refused, 3 held\n"
+  })
+}
+
+test "an accepted snapshot that goes backwards is refused, and no longer held" with scenarios {
+  with_tool(() => {
+    write_file("db/policy", "max-jump 5\n")
+    _ = ingest_mail([entry("a", 1, "x 1"), entry("b", 7, "x 2")])
+    _ = ingest_mail([entry("b", 7, "x 2"), entry("c", 5, "x 3"), entry("d", 9, "x 4")])
+    before = stored_files()
+    expect accept(7, "x 2") == CommandResult {
+      exit_code: 1,
+      stdout: "0 stored, 2 duplicate, 1 refused\n",
+      stderr: "refused {named(1, "b")}: serial 7 is older than 9, which is already applied\n",
+    }
+
+    expect stored_files() == before and read_file("db/held") == ""
+    expect accept(7, "x 2") == not_held()
+  })
+}
+
+test "accepting doesn't release a mail that's in another mailbox" with scenarios {
+  with_tool(() => {
+    write_file("db/policy", "max-jump 5\n")
+    _ = ingest_mail([entry("a", 1, "x 1"), entry("b", 7, "x 2"), entry("c", 8, "x 3")])
+    write_file("mail", entry("b", 7, "x 2"))
+    expect accept(7, "x 2").exit_code == 0
+    expect last_line(ingest_mail([entry("c", 8, "x 3")]))
+      == "0 stored, 0 duplicate, 0 refused, 1 held"
+  })
+}
+
+// Snapshots that can't be decided on.
+table Unheld | serial: Int | records: Str {
+  stored     | 1           | "x 1"
+  refused    | 1           | "x 9"
+  removed    | 50          | ""
+  sent_again | 60          | ""
+  new        | 70          | ""
+  unknown    | 80          | ""
+}
+
+test "asking for what isn't held changes nothing" with scenarios {
+  unheld = each(Unheld.all)
+  with_tool(() => {
+    write_file("db/policy", "max-jump 5\n")
+    entries = [entry("a", 1, "x 1"), entry("b", 1, "x 9"), in_mailbox("Subject: hello\n\n")]
+    _ = ingest_mail(entries + [entry("c", 50, ""), entry("d", 60, "")])
+    later = [entry("again", 60, ""), entry("e", 70, ""), entry("f", 2, "x 2"), entry("g", 0, "")]
+    write_file("mail", entries.join("") + later.join(""))
+
+    before = all_files()
+    hex = digest(unheld.serial, unheld.records)
+    expect run_command("ingest db mail --accept {hex}") == not_held()
+    expect all_files() == before
+
+    expect run_command("ingest other mail --accept {hex}") == not_held()
+    expect run_command("verify other") == failed(2, "\"other\": no such file or folder")
+  })
+}

@@ -1,4 +1,5 @@
 // Decides what becomes of each snapshot in the mailbox.
+import io
 import ./arrivals { Arrival }
 import ./ledgers { Reasons }
 import ./mailboxes { Mailbox }
@@ -24,6 +25,31 @@ pub fn Past.has_settled(self, arrival: Arrival) -> Bool {
   @stored.has(arrival.id) or @refusals.has(arrival.key)
 }
 
+pub data NotHeld {}
+
+pub NotHeld is Shown {
+  fn text(self) -> LogLine { "that snapshot isn't held, or isn't in this mailbox" }
+}
+
+// Opening a store would create it, which asking for what isn't held mustn't do.
+pub fn require_store(folder: Path) {
+  if not io.exists(folder) { fail NotHeld {} }
+}
+
+// Returns the ticket of the first arrival that has this digest, and is still held.
+pub fn Past.find_held(self, arrivals: [Arrival], digest: Str) -> Size {
+  arrivals.find_where(arrival => {
+    arrival.id.digest == digest and @holds.has(arrival.key) and not @has_settled(arrival)
+  }) else fail NotHeld {}
+}
+
+// The holds that stand in this run. An accepted snapshot, and those after it, are judged afresh.
+fn Past.standing_holds(self, arrivals: [Arrival], accepted: Text?) -> Reasons {
+  digest = accepted else return @holds
+  earlier = Set.of(arrivals[..@find_held(arrivals, digest)].map(arrival => arrival.key))
+  @holds.filter((key, _) => earlier.has(key))
+}
+
 pub type Verdict = queued | duplicate | refused(reason: Text) | held(reason: Text)
 
 // There's a verdict for each arrival, and the queue's tickets are their indexes. `known` has the
@@ -45,9 +71,11 @@ pub fn Plan.new(
 ) -> Plan {
   claim if succeeds { result.queue.stored == latest?.serial }
 
-  var holds = past.holds
-  over_limits = screening.find_holds(mailbox, candidates(arrivals, past, policy), latest, policy)
-  for key, reason in over_limits { holds[key] = reason }
+  var holds = past.standing_holds(arrivals, policy.accepted)
+  candidates = find_candidates(arrivals, past, holds, policy)
+  for key, reason in screening.find_holds(mailbox, candidates, latest, policy) {
+    holds[key] = reason
+  }
 
   var plan = Plan {
     queue: Queue.new(latest?.serial),
@@ -64,19 +92,35 @@ pub fn Plan.new(
   plan
 }
 
+// A mail that's about to be stored stays on the list, so that it's still held if the run stops
+// first. Once it's stored, it counts as a duplicate.
+pub fn Plan.holds_to_save(self, past: Past) -> Reasons {
+  var holds = past.holds
+  for key, reason in @holds { holds[key] = reason }
+  holds.retain((key, _) => not @refusals.has(key))
+  holds
+}
+
 // Those that `consider` could put in the queue. Copies of one mail share the fate of the first.
-fn candidates(arrivals: [Arrival], past: Past, policy: Policy) -> List<Arrival> {
+fn find_candidates(
+  arrivals: [Arrival],
+  past: Past,
+  holds: Reasons,
+  policy: Policy,
+) -> List<Arrival> {
   var seen = Set<Text>(), found = List<Arrival>()
   for arrival in arrivals {
-    if seen.has(arrival.key) or past.has_settled(arrival) or past.holds.has(arrival.key) {
-      continue
-    }
+    if seen.has(arrival.key) or past.has_settled(arrival) or holds.has(arrival.key) { continue }
 
     seen.add(arrival.key)
-    if policy.allows_sender(arrival.sender) { found.push(arrival) }
+    if passes_sender_rule(arrival, policy) { found.push(arrival) }
   }
 
   found
+}
+
+fn passes_sender_rule(arrival: Arrival, policy: Policy) -> Bool {
+  policy.allows_sender(arrival.sender) or policy.is_waived_for(arrival.id)
 }
 
 fn Plan.consider(edit self, arrival: Arrival, ticket: Size, policy: Policy) -> Verdict {
@@ -85,7 +129,7 @@ fn Plan.consider(edit self, arrival: Arrival, ticket: Size, policy: Policy) -> V
   if @holds.get(arrival.key) is some(reason) { return :held(reason) }
 
   serial = arrival.id.serial
-  if not policy.allows_sender(arrival.sender) {
+  if not passes_sender_rule(arrival, policy) {
     reason = "serial {serial} has an unlisted sender"
     @holds[arrival.key] = reason
     return :held(reason)

@@ -2,13 +2,20 @@
 import io
 import ./mail
 import ./serials { Serial }
-import ./snapshots { Snapshot }
+import ./snapshots { Id, Snapshot }
 
 pub type Jump = Int where 1 <= it <= 2_147_483_647
 pub type Percent = Int where 0 <= it <= 100
 
 // The senders are in lower case. A policy with no settings allows everything.
-pub data Policy { senders: Set<Text> = Set(), max_jump: Jump? = none, max_delete: Percent? = none }
+pub data Policy {
+  senders: Set<Text> = Set(),
+  max_jump: Jump? = none,
+  max_delete: Percent? = none,
+  accepted: Text? = none,  // The digest that was given to `--accept`.
+}
+
+pub fn Policy.is_waived_for(self, id: Id) -> Bool { @accepted == id.digest }
 
 // `sender` is what `mail.sender` found.
 pub fn Policy.allows_sender(self, sender: Text?) -> Bool {

@@ -69,6 +69,8 @@ fn Screen.first_over_limit(
 ) -> (Size, Text)? {
   for place, waiting in order.waiting {
     Waiting { serial, ticket } = waiting
+    if policy.is_waived_for(@candidates[ticket].id) { continue }
+
     previous = order.waiting.get(place - 1)
     from = previous?.serial else order.stored else continue  // The base copy isn't measured.
     if not policy.allows_jump(from, serial) {
