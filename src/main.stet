@@ -3,6 +3,7 @@ import cli
 import io
 import ./ingest
 import ./inspect
+import ./preview
 import ./serials { Serial }
 import ./store
 
@@ -27,6 +28,7 @@ claim never uses io.save_new except [store.Writer.append]
 // Turns registry snapshots that came by email into a base copy and journals.
 type Command =
   | ingest(store: cli.File, mailbox: cli.File, Waiver)  // store the new snapshots in an mbox file
+  | preview(store: cli.File, mailbox: cli.File, hex: Text)  // print a held snapshot's journal
   | rebuild(store: cli.File, Choice)  // print a stored snapshot, by default the latest
   | verify(store: cli.File)  // check that every snapshot rebuilds to match its original
 
@@ -59,6 +61,10 @@ fn run(command: Command) -> u8 {
       totals = ingest.run(folder.path(), mailbox.path(), waiver.accept)
       Console.line("{totals}")
       if totals.held > 0 { exit_held } else if totals.refused > 0 { exit_refused } else { 0 }
+    }
+    :preview(folder, mailbox, digest) => {
+      preview.run(folder.path(), mailbox.path(), digest)
+      0
     }
     :rebuild(folder, choice) => {
       inspect.rebuild(folder.path(), choice.target())

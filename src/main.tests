@@ -1167,9 +1167,67 @@ test "asking for what isn't held changes nothing" with scenarios {
     before = all_files()
     hex = digest(unheld.serial, unheld.records)
     expect run_command("ingest db mail --accept {hex}") == not_held()
+    expect run_command("preview db mail {hex}") == not_held()
     expect all_files() == before
 
     expect run_command("ingest other mail --accept {hex}") == not_held()
+    expect run_command("preview other mail {hex}") == not_held()
     expect run_command("verify other") == failed(2, "\"other\": no such file or folder")
+  })
+}
+
+fn preview_of(serial: Int, records: Str) -> CommandResult {
+  run_command("preview db mail {digest(serial, records)}")
+}
+
+test "preview prints the journal that accepting would store, and changes nothing" with scenarios {
+  with_tool(() => {
+    write_file("db/policy", "max-delete 33%\n")
+    _ = ingest_mail(deleting_mail())
+    write_file("db/policy", "not read")
+    write_file("mail", deleting_mail().join("") + in_mailbox("Subject: hi\n\n") + entry("f", 1, ""))
+
+    before = all_files()
+    journal = "journal 11 to 12\nchange b 3\ndelete c\nadd e 1\nend of journal\n"
+    expect preview_of(12, "a 2;b 3;e 1") == CommandResult { stdout: journal }
+    expect all_files() == before
+
+    write_file("db/policy", "")
+    _ = accept(12, "a 2;b 3;e 1")
+    expect read_file("db/journal-000002")
+      == "original 12 sha256 {digest(12, "a 2;b 3;e 1")}\n{journal}"
+  })
+}
+
+test "with nothing stored, preview prints the snapshot" with scenarios {
+  with_tool(() => {
+    write_file("db/policy", "sender ops@r\n")
+    _ = ingest_mail([entry("a", 1, "y 2;x 1")])
+    expect preview_of(1, "x 1;y 2") == printed(1, "x 1;y 2")
+    expect accept(1, "x 1;y 2").exit_code == 0
+    expect stored_snapshots() == [snapshot(1, "x 1;y 2")]
+  })
+}
+
+test "preview fails for a serial that isn't newer" with scenarios {
+  serial = each(9, 10, 2_147_483_658)
+  with_tool(() => {
+    write_file("db/policy", "sender ops@r\n")
+    _ = ingest_mail([entry_from("ops@r", "a", 10, "x 1"), entry("b", serial, "x 2")])
+    expect preview_of(serial, "x 2")
+      == failed(2, "serial {serial} isn't newer than 10, which is already applied")
+  })
+}
+
+test "an altered digest doesn't make an accepted snapshot look held" with scenarios {
+  with_tool(() => {
+    write_file("db/policy", "max-delete 33%\n")
+    _ = ingest_mail(deleting_mail())
+    _ = accept(12, "a 2;b 3;e 1")
+    tamper("journal-000002", "sha256 ", "sha256 0")
+
+    mismatched = damaged("journal-000002 doesn't rebuild to match the original")
+    expect preview_of(12, "a 2;b 3;e 1") == mismatched
+    expect run_command("ingest db mail") == mismatched
   })
 }

@@ -28,11 +28,7 @@ pub fn file_text(latest: Snapshot?, snapshot: Snapshot, id: Id) -> Text {
   proved require id.identifies(snapshot)
   claim stores(result, latest, snapshot)
 
-  body = match latest {
-    none => snapshot.render()
-    some(before) => journal_text(before, snapshot)
-  }
-
+  body = body_text(latest, snapshot)
   proof header_reads_back(id)
   proof snapshots.reads_back(snapshot)
   text = "{header(id)}\n{body}"
@@ -40,6 +36,16 @@ pub fn file_text(latest: Snapshot?, snapshot: Snapshot, id: Id) -> Text {
     and first_line == header(id)
     and rest == body
   text
+}
+
+// All of that file but its header.
+pub fn body_text(latest: Snapshot?, snapshot: Snapshot) -> Text {
+  proved require if latest is some(before) { is_newer(snapshot.serial, before.serial) }
+
+  match latest {
+    none => snapshot.render()
+    some(before) => journal_text(before, snapshot)
+  }
 }
 
 fn journal_text(before: Snapshot, after: Snapshot) -> Text {
