@@ -3,6 +3,7 @@ import sim
 import server/scenarios {
   CommandResult, check_concurrent, power_loss, read_file, run_command, write_file,
 }
+import ./policy_model { Mail, Model, Settings }
 import ./sample_mail {
   attachment, digest, entry, entry_from, in_mailbox, message, multipart, snapshot, typed_attachment,
 }
@@ -1229,5 +1230,38 @@ test "an altered digest doesn't make an accepted snapshot look held" with scenar
     mismatched = damaged("journal-000002 doesn't rebuild to match the original")
     expect preview_of(12, "a 2;b 3;e 1") == mismatched
     expect run_command("ingest db mail") == mismatched
+  })
+}
+
+// New mail and a new policy, and then a run, which may accept one of the held mails.
+data Day { mails: DaysMail, settings: Settings, accepts: u8? }
+type DaysMail = List<Mail> where it.size <= 6
+type Days = List<Day> where it.size <= 4
+
+test "runs under a changing policy match a simple model" (days: Days) with scenarios {
+  set_time_limit(120s)
+  with_tool(() => {
+    var model = Model {}, mails = List<Mail>()
+    for day in days {
+      mails.extend(day.mails)
+      write_file("mail", mails.map(mail => mail.entry()).join(""))
+      write_file("db/policy", day.settings.file())
+
+      holding = mails.filter(mail => model.is_holding(mail))
+      accepted =
+        day.accepts.map(choice => holding.get(choice % max(holding.size, 1))?.dump) else none
+      option = if accepted is some(dump) { " --accept {dump.digest()}" } else { "" }
+      result = run_command("ingest db mail{option}")
+      expect (result.exit_code, result.stdout) == model.ingest(mails, day.settings, accepted)
+
+      // Even with no policy, a second run stores nothing.
+      write_file("db/policy", "")
+      again = run_command("ingest db mail")
+      expect last_line(again).starts_with("0 stored, ")
+      expect (again.exit_code, again.stdout) == model.ingest(mails, day.settings, none)
+    }
+
+    expect stored_snapshots()
+      == model.stored.map(dump => snapshot(dump.serial(), dump.keys.records))
   })
 }
