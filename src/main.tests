@@ -1265,3 +1265,66 @@ test "runs under a changing policy match a simple model" (days: Days) with scena
       == model.stored.map(dump => snapshot(dump.serial(), dump.keys.records))
   })
 }
+
+test "whatever interrupts a run, what it would hold is never stored" with scenarios {
+  with_tool(() => {
+    write_file("db/policy", "max-delete 33%\n")
+    write_file("mail", deleting_mail().join("") + entry("rival", 10, "x 1"))
+    expected = [snapshot(10, "a 1;b 1;c 1;d 1"), snapshot(11, "a 2;b 2;c 2")]
+
+    simulate(() => { _ = run_command("ingest db mail") })
+    so_far = stored_snapshots()
+    expect so_far == expected[..so_far.size]
+
+    // Once anything is stored, the holds don't depend on the policy.
+    if not so_far.is_empty() { write_file("db/policy", "") }
+    expect run_command("ingest db mail").stdout.ends_with("duplicate, 1 refused, 3 held\n")
+    power_loss()
+    write_file("db/policy", "")
+    expect last_line(run_command("ingest db mail")) == "0 stored, 2 duplicate, 1 refused, 3 held"
+    expect stored_snapshots() == expected
+  })
+}
+
+test "whatever interrupts an accepting run, the rest stays held" with scenarios {
+  with_tool(() => {
+    write_file("db/policy", "max-delete 33%\n")
+    _ = ingest_mail(deleting_mail() + [entry("rival", 12, ""), entry("f", 14, "z 1")])
+    waiting = [(12, "a 2;b 3;e 1"), (13, "a 2;b 3;e 2")]
+    expected = stored_snapshots() + waiting.map(((serial, records)) => snapshot(serial, records))
+
+    simulate(() => { _ = accept(12, "a 2;b 3;e 1") })
+    so_far = stored_snapshots()
+    expect so_far == expected[..so_far.size]
+
+    write_file("db/policy", "")
+    expect last_line(run_command("ingest db mail")).starts_with("0 stored, ")
+
+    // A power cut may have undone the last journal since, but that run has made the rest durable.
+    first_unstored = waiting.get(stored_snapshots().size - 2)
+    write_file("db/policy", "max-delete 33%\n")
+    if first_unstored is some((serial, records)) { _ = accept(serial, records) }
+    expect last_line(run_command("ingest db mail")) == "0 stored, 4 duplicate, 1 refused, 2 held"
+    expect stored_snapshots() == expected
+  })
+}
+
+test "holding, accepting and previewing at once act as if one ran after the other" with scenarios {
+  set_time_limit(120s)
+  run_as_written()
+  accepting = "ingest db mail --accept {digest(10, "x 2")}"
+  previewing = "preview db mail {digest(11, "x 3")}"
+  (first, second) = each(
+    (accepting, accepting),
+    (accepting, "ingest db other"),
+    ("ingest db other", accepting),
+    (accepting, previewing),
+    (previewing, accepting),
+  )
+  with_tool(() => {
+    write_file("db/policy", "max-jump 5\n")
+    _ = ingest_mail([entry("a", 1, "x 1"), entry("b", 10, "x 2"), entry("c", 11, "x 3")])
+    write_file("other", entry("d", 12, "x 4"))
+    check_concurrent(first, second)
+  })
+}
