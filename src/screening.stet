@@ -15,20 +15,15 @@ pub fn find_holds(
   latest: Snapshot?,
   policy: Policy,
 ) -> Reasons {
-  var holds = Reasons()
-  if policy.max_jump is none and policy.max_delete is none { return holds }
+  if policy.max_jump is none and policy.max_delete is none { return Reasons() }
 
   var screen = Screen.new(candidates)
-  loop {
-    order = screen.put_in_order(latest?.serial)
-    (ticket, reason) = screen.first_over_limit(mailbox, order, latest, policy) else return holds
-    holds[candidates[ticket].key] = reason
-    screen.remaining.retain(waiting => waiting.ticket != ticket)
-  }
+  while screen.run_round(mailbox, latest, policy) is :order_may_change {}
+  screen.holds
 }
 
-// A ticket is an index in `candidates`. There's a round for each snapshot that's held, so a round
-// only compares numbers, and nothing is counted twice.
+// A ticket is an index in `candidates`. There may be a round for each snapshot that's held, so a
+// round only compares numbers, and nothing is counted twice.
 type Screen {
   candidates: [Arrival],
   remaining: List<Waiting>,
@@ -36,6 +31,7 @@ type Screen {
   second_reading: SecondReading,
   parsed: Map<Size, Snapshot> = Map(),
   counted: Map<(Size?, Size), Deletions> = Map(),
+  holds: Reasons = Reasons(),
 }
 
 fn Screen.new(candidates: [Arrival]) -> Screen {
@@ -59,35 +55,55 @@ fn Screen.put_in_order(self, latest: Serial?) -> Queue {
   queue
 }
 
-// Returns its ticket, and the reason to hold it.
-fn Screen.first_over_limit(
-  edit self,
-  mailbox: Mailbox,
-  order: Queue,
-  latest: Snapshot?,
-  policy: Policy,
-) -> (Size, Text)? {
-  for place, waiting in order.waiting {
-    Waiting { serial, ticket } = waiting
-    if policy.is_waived_for(@candidates[ticket].id) { continue }
+type Outcome = finished | order_may_change
 
-    previous = order.waiting.get(place - 1)
-    from = previous?.serial else order.stored else continue  // The base copy isn't measured.
-    if not policy.allows_jump(from, serial) {
-      return (ticket, "serial {serial} jumps {serial -% from} from {from}")
-    }
-
-    if policy.max_delete is none { continue }
-    deletions = @deletions(mailbox, latest, previous?.ticket, ticket)
-    if not policy.allows_deletions(deletions) {
-      return (ticket, "serial {serial} deletes {deletions.gone} of {deletions.total} records")
+fn Screen.run_round(edit self, mailbox: Mailbox, latest: Snapshot?, policy: Policy) -> Outcome {
+  order = @put_in_order(latest?.serial).waiting
+  var previous: Waiting? = none
+  for place, waiting in order {
+    if @excess(mailbox, latest, policy, previous, waiting) is some(reason) {
+      @holds[@candidates[waiting.ticket].key] = reason
+      @remaining.retain(other => other.ticket != waiting.ticket)
+      if @may_have_affected_others(waiting, order[place + 1..]) { return :order_may_change }
+    } else {
+      previous = waiting
     }
   }
 
-  none
+  :finished
 }
 
-// With no `previous`, it's measured against `latest`.
+// Each arrival is placed by its distance from the newest so far. So a snapshot that came after a
+// newer one only matters to those with its own serial. Without this, mail in reverse order takes
+// cubic time.
+fn Screen.may_have_affected_others(self, held: Waiting, newer: [Waiting]) -> Bool {
+  was_newest = newer.all(other => other.ticket > held.ticket)
+  was_newest or @remaining.any(other => other.serial == held.serial)
+}
+
+// The reason to hold a snapshot that would be stored after `previous`, or else after `latest`.
+fn Screen.excess(
+  edit self,
+  mailbox: Mailbox,
+  latest: Snapshot?,
+  policy: Policy,
+  previous: Waiting?,
+  waiting: Waiting,
+) -> Text? {
+  Waiting { serial, ticket } = waiting
+  if policy.is_waived_for(@candidates[ticket].id) { return none }
+
+  from = try (previous?.serial else latest?.serial)  // The base copy isn't measured.
+  if not policy.allows_jump(from, serial) {
+    return "serial {serial} jumps {serial -% from} from {from}"
+  }
+
+  if policy.max_delete is none { return none }
+  deletions = @deletions(mailbox, latest, previous?.ticket, ticket)
+  if policy.allows_deletions(deletions) { return none }
+  "serial {serial} deletes {deletions.gone} of {deletions.total} records"
+}
+
 fn Screen.deletions(
   edit self,
   mailbox: Mailbox,

@@ -7,6 +7,8 @@ import random
 import subprocess
 from email.message import EmailMessage
 
+SEPARATOR = b"From ops@registry.example Thu Jan  7 06:00:00 2027\n"
+
 
 def run(*arguments):
     return subprocess.run([os.environ["PROGRAM"], *arguments], check=True, capture_output=True).stdout
@@ -57,7 +59,7 @@ def check_huge_mail():
     # The mail is over 256 MiB, which is where the mbox reader stops unless it's told otherwise.
     file = snapshot(1, [f"key{n:04} {'x' * 100_000}" for n in range(2_000)])
     with open("huge.mbox", "wb") as box:
-        box.write(b"From ops@registry.example Thu Jan  7 06:00:00 2027\n")
+        box.write(SEPARATOR)
         box.write(b"Content-Disposition: attachment\nContent-Transfer-Encoding: base64\n\n")
         box.write(base64.encodebytes(file))
     assert os.path.getsize("huge.mbox") > 256 << 20
@@ -91,7 +93,35 @@ def check_long_history(mail_count):
         assert run("rebuild", "long", "--journal", str(number)) == files[number], number
 
 
+def ingest_under_policy(name, policy, totals, *options):
+    """Returns the lines that it printed, and the time that it took."""
+    os.makedirs(name, exist_ok=True)
+    with open(f"{name}/policy", "w") as file:
+        file.write(policy)
+    start = os.times().children_user
+    command = [os.environ["PROGRAM"], "ingest", *options, name, f"{name}.mbox"]
+    result = subprocess.run(command, capture_output=True, text=True)
+    lines = result.stdout.splitlines()
+    assert lines[-1:] == [totals], (lines[-1:], result.stderr)
+    assert result.returncode == (4 if totals.endswith("held") else 0)
+    return lines, os.times().children_user - start
+
+
+def check_many_held(mail_count):
+    # Each one that's held may change the order of the rest, which mustn't make this take minutes.
+    serials = list(range(1, mail_count + 1))
+    shuffled = random.Random(1).sample(serials, mail_count)
+    for name, order in [("rising", serials), ("falling", serials[::-1]), ("shuffled", shuffled)]:
+        files = [snapshot(0, ["a 1"])] + [snapshot(serial, ["b 1"]) for serial in order]
+        with open(f"{name}.mbox", "wb") as box:  # Python's library is too slow for so many.
+            box.writelines(SEPARATOR + b"Content-Disposition: attachment\n\n%s\n" % file for file in files)
+        totals = f"1 stored, 0 duplicate, 0 refused, {mail_count} held"
+        _, seconds = ingest_under_policy(name, "max-delete 50%", totals)
+        assert seconds < 30, (name, seconds)
+
+
 check_large_snapshots(int(os.environ.get("RECORDS", 200_000)))
 check_huge_mail()
 check_one_mail_with_many_snapshots(300)
 check_long_history(int(os.environ.get("MAILS", 500)))
+check_many_held(10_000)
