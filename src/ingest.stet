@@ -26,6 +26,31 @@ pub fn run(folder: Path, mailbox_path: Path, accepted: Text? = none) -> Totals {
     }
   }
 
+  // Each is within the limits that were read from the store, unless it's the one that was accepted.
+  claim before store.Writer.append(writer, snapshot, id) {
+    accepted == id.digest or any policies.load(from) returned policy {
+      from == folder
+        and if writer.latest is some(before) { policy.is_within_limits(before, snapshot) }
+    }
+  }
+
+  // Each came in a mail that may be stored, going by that policy and the holds in the store.
+  claim before store.Writer.append(_, _, id) {
+    any policies.load(_) returned policy {
+      any Past.load(_, _) returned past {
+        any survey_mailbox(_) returned found {
+          any arrival in found.arrivals {
+            arrival.id == id and plans.may_be_stored(arrival, past, Policy { ..policy, accepted })
+          }
+        }
+      }
+    }
+  }
+
+  // Refusals and holds are only saved before the snapshots, and none is stored if that fails.
+  claim before store.Writer.append(_, _, _) { ledgers.save never failed }
+  claim before ledgers.save(_, _, _) { store.Writer.append never called }
+
   mailbox = Mailbox.open(mailbox_path)
   if accepted is not none { plans.require_store(folder) }
   var writer = store.Writer.open(folder)
@@ -49,22 +74,24 @@ pub fn run(folder: Path, mailbox_path: Path, accepted: Text? = none) -> Totals {
     SecondReading.new(plan.queue.waiting.map(waiting => survey.arrivals[waiting.ticket]))
   for done, waiting in plan.queue.waiting {
     invariant store.Writer.append.calls.size == done and store.Writer.append never failed
+    invariant writer.latest?.serial
+      == if done == 0 { plan.queue.stored } else { plan.queue.waiting[done - 1].serial }
 
     arrival = survey.arrivals[waiting.ticket]
     snapshot = second_reading.read(mailbox, arrival) else fail MailboxChanged {}
     if snapshot.serial != waiting.serial { panic("the ticket is for another snapshot") }
+
+    // The plan was made from cached counts, so this measures what's really about to be stored.
+    if writer.latest is some(before) and not policy.is_waived_for(arrival.id) {
+      if not policy.allows_change(before, snapshot) { panic("it should have been held") }
+    }
+
     name = store.file_name(writer.append(snapshot, arrival.id))
     totals.stored += 1
     Console.line("stored serial {waiting.serial} as {name}: {arrival.origin}")
   }
 
-  for ticket, arrival in survey.arrivals {
-    :held(reason) = plan.verdicts[ticket] else continue
-    totals.held += 1
-    details = system.unquoted_line("{reason}, sha256 {arrival.id.digest}")
-    Console.line("held {arrival.origin}: {details}")
-  }
-
+  totals.report_held(survey, plan)
   totals
 }
 
@@ -86,6 +113,15 @@ fn report_skipped(survey: Survey, plan: Plan) -> Totals {
   }
 
   totals
+}
+
+fn Totals.report_held(edit self, survey: Survey, plan: Plan) {
+  for ticket, arrival in survey.arrivals {
+    :held(reason) = plan.verdicts[ticket] else continue
+    @held += 1
+    details = system.unquoted_line("{reason}, sha256 {arrival.id.digest}")
+    Console.line("held {arrival.origin}: {details}")
+  }
 }
 
 fn Totals.refuse(edit self, origin: Origin, reason: LogLine) {

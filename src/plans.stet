@@ -62,6 +62,13 @@ pub data Plan {
   verdicts: List<Verdict> = [],
 }
 
+// Its sender is listed unless it was accepted, and if nothing was accepted, it wasn't held before.
+pub spec fn may_be_stored(arrival: Arrival, past: Past, policy: Policy) -> Bool {
+  is_listed = arrival.sender is some(address) and policy.senders.has(address)
+  (policy.senders.size == 0 or is_listed or policy.accepted == arrival.id.digest)
+    and if policy.accepted is none { not past.holds.has(arrival.key) }
+}
+
 pub fn Plan.new(
   mailbox: Mailbox,
   arrivals: [Arrival],
@@ -70,6 +77,15 @@ pub fn Plan.new(
   policy: Policy,
 ) -> Plan {
   claim if succeeds { result.queue.stored == latest?.serial }
+
+  // What's queued isn't reported as anything else, and has passed the rules on its mail.
+  claim if succeeds {
+    result.verdicts.size == arrivals.size and every waiting in result.queue.waiting {
+      waiting.ticket < arrivals.size
+        and result.verdicts[waiting.ticket] is :queued
+        and may_be_stored(arrivals[waiting.ticket], past, policy)
+    }
+  }
 
   var holds = past.standing_holds(arrivals, policy.accepted)
   candidates = find_candidates(arrivals, past, holds, policy)
@@ -85,6 +101,17 @@ pub fn Plan.new(
   }
 
   for ticket, arrival in arrivals {
+    invariant plan.verdicts.size == ticket and plan.queue.stored == latest?.serial
+    invariant if policy.accepted is none {
+      every key, _ in past.holds { plan.holds.has(key) }
+    }
+
+    invariant every waiting in plan.queue.waiting {
+      waiting.ticket < ticket
+        and plan.verdicts[waiting.ticket] is :queued
+        and may_be_stored(arrivals[waiting.ticket], past, policy)
+    }
+
     verdict = plan.consider(arrival, ticket, policy)
     plan.verdicts.push(verdict)
   }

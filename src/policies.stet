@@ -38,6 +38,29 @@ pub fn Policy.allows_deletions(self, deletions: Deletions) -> Bool {
   if @max_delete is some(limit) { deletions.gone * 100 <= deletions.total * limit } else { true }
 }
 
+// What the limits ask of a snapshot that's stored after `before`.
+pub spec fn Policy.is_within_limits(self, before: Snapshot, after: Snapshot) -> Bool {
+  jump = (Int(after.serial) - before.serial).floor_mod(4_294_967_296)
+  kept = before.records.count((key, _) => after.records.has(key))
+  (if @max_jump is some(most) { jump <= most })
+    and (if @max_delete is some(most) { kept * 100 >= before.records.size * (100 - most) })
+}
+
+pub fn Policy.allows_change(self, before: Snapshot, after: Snapshot) -> Bool {
+  claim result == @is_within_limits(before, after)
+
+  // A limit below 100% never lets the mirror be emptied.
+  claim if @max_delete is some(most) and most < 100 and result and before.records.size > 0 {
+    after.records.size > 0
+  }
+
+  // Adding and changing records never counts as deleting them.
+  claim if @max_jump is none and before.records.all((key, _) => after.records.has(key)) { result }
+
+  @allows_jump(before.serial, after.serial)
+    and (@max_delete is none or @allows_deletions(Deletions.between(before, after)))
+}
+
 pub data BadLine { number: Int }
 
 pub BadLine is Shown {

@@ -16,6 +16,8 @@ pub NotNewer is Shown {
 }
 
 pub fn run(folder: Path, mailbox_path: Path, digest: Str) {
+  claim never uses files except [files.read, store.Writer.open]
+
   // The store is unlocked before this is printed, so that a pager can't hold up `ingest`.
   text = body_to_store(folder, mailbox_path, digest)
   io.with_stdout(add => add(text))

@@ -41,6 +41,11 @@ pub fn file_text(latest: Snapshot?, snapshot: Snapshot, id: Id) -> Text {
 // All of that file but its header.
 pub fn body_text(latest: Snapshot?, snapshot: Snapshot) -> Text {
   proved require if latest is some(before) { is_newer(snapshot.serial, before.serial) }
+  claim if latest is some(before) {
+    leads_to(result, before, snapshot)
+  } else {
+    result == snapshot.render()
+  }
 
   match latest {
     none => snapshot.render()
