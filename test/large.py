@@ -1,6 +1,7 @@
 #!/usr/bin/env python3
 """Runs $PROGRAM on large and long mailboxes that Python's own mail library wrote."""
 import base64
+import hashlib
 import mailbox
 import os
 import random
@@ -81,6 +82,11 @@ def check_one_mail_with_many_snapshots(snapshot_count):
         assert totals == b"%d stored, 0 duplicate, 0 refused" % snapshot_count
     assert seconds["together"] < 5 * seconds["apart"], seconds
 
+    # So should counting their deletions.
+    os.rename("together.mbox", "counted.mbox")
+    _, counting = ingest_under_policy("counted", "max-delete 0%", totals.decode())
+    assert counting < 5 * seconds["apart"], (counting, seconds)
+
 
 def check_long_history(mail_count):
     # The serials go around the circle many times, and each pair of mails arrives swapped.
@@ -107,6 +113,23 @@ def ingest_under_policy(name, policy, totals, *options):
     return lines, os.times().children_user - start
 
 
+def check_large_deletion(record_count):
+    lines = sorted(f"name{n}.example ns{n % 97}.host.example" for n in range(record_count))
+    tenth = record_count // 10
+    files = [snapshot(1, lines), snapshot(2, lines[tenth + 1:]), snapshot(3, lines[tenth + 2:])]
+    write_mailbox("cut.mbox", files)
+    policy = "sender ops@registry.example\nmax-jump 2\nmax-delete 10%\n"
+    digest = hashlib.sha256(files[1]).hexdigest()
+    report, _ = ingest_under_policy("cut", policy, "1 stored, 0 duplicate, 0 refused, 2 held")
+    assert report[1].endswith(f"serial 2 deletes {tenth + 1} of {record_count} records, sha256 {digest}")
+
+    journal = run("preview", "cut", "cut.mbox", digest)
+    ingest_under_policy("cut", policy, "2 stored, 1 duplicate, 0 refused", "--accept", digest)
+    with open("cut/journal-000001", "rb") as stored:
+        assert stored.read().partition(b"\n")[2] == journal
+    assert run("rebuild", "cut") == files[2]
+
+
 def check_many_held(mail_count):
     # Each one that's held may change the order of the rest, which mustn't make this take minutes.
     serials = list(range(1, mail_count + 1))
@@ -124,4 +147,5 @@ check_large_snapshots(int(os.environ.get("RECORDS", 200_000)))
 check_huge_mail()
 check_one_mail_with_many_snapshots(300)
 check_long_history(int(os.environ.get("MAILS", 500)))
+check_large_deletion(int(os.environ.get("RECORDS", 200_000)))
 check_many_held(10_000)

@@ -53,6 +53,14 @@ expect_exit 2 "$PROGRAM" ingest db newer
 expect_text err 'symbolic link'
 rm db/refused
 
+# Nor is one taken for having no policy, or nothing held.
+for name in policy held; do
+  ln -s gone "db/$name"
+  expect_exit 2 "$PROGRAM" ingest db newer
+  expect_text err 'symbolic link'
+  rm "db/$name"
+done
+
 expect_exit 0 "$PROGRAM" verify db
 expect_text out 'journal-000001: serial 1, 2 records, matches the original'
 
