@@ -44,6 +44,7 @@ None.
   refused and no longer held, and the held snapshots after it are still judged afresh.
 - A mail stays in STORE/held once it's stored. So if an `--accept` run is interrupted, what it hadn't
   stored is still held, and so is what it had if those journals are deleted. Accept the first of them.
+  What that run refused stays refused, even if it was for clashing with the accepted snapshot.
 - The mailbox has to be a file, and not a pipe, since it's read more than once. It's never changed,
   or locked. Mail may arrive during a run, but a run that finds the mailbox rewritten under it stops
   and exits with 2. Run it again, and disregard any mail that it reported as refused.
