@@ -16,7 +16,7 @@ pub NotNewer is Shown {
 }
 
 pub fn run(folder: Path, mailbox_path: Path, digest: Str) {
-  claim never uses files except [files.read, store.Writer.open]
+  claim never uses files except [files.read, io.make_folders, io.lock, io.sync]
 
   // The store is unlocked before this is printed, so that a pager can't hold up `ingest`.
   text = body_to_store(folder, mailbox_path, digest)
