@@ -20,6 +20,9 @@ None.
 9. No snapshot is stored against the policy, unless that very snapshot was accepted.
 10. A held snapshot never changes the base copy or a journal, and never gets another snapshot refused.
 11. Without `--accept`, a held mail is never stored, even after a crash.
+12. `--new-only` makes no difference to which snapshots are stored, refused or held.
+13. No refusal or hold is left out until a `--new-only` run has really reported it, even after a crash.
+14. A run that exits with 2 or 3, or doesn't have `--new-only`, makes nothing known.
 
 ## Other rules
 - Snapshots that one run finds together are put in order, and "already applied" means stored by an
@@ -45,6 +48,15 @@ None.
 - A mail stays in STORE/held once it's stored. So if an `--accept` run is interrupted, what it hadn't
   stored is still held, and so is what it had if those journals are deleted. Accept the first of them.
   What that run refused stays refused, even if it was for clashing with the accepted snapshot.
+- For `--new-only`, a blank Message-ID or Date counts as missing, since it tells no mails apart.
+- Only earlier runs make trouble known. So copies of a mail that arrive together are each reported, and
+  each copy that's later left out counts as one known report.
+- What's known stays known, even if its mail leaves the mailbox, or has had another reason since.
+- A refusal that can't be written to standard error doesn't become known. If any standard output is
+  lost, nothing in that run does.
+- If STORE/known can't be read, is a symbolic link or has a line that's neither blank nor a key and a
+  reason, `--new-only` warns, reports everything and leaves that file alone. It also only warns if it
+  can't save the file. The exit code still goes by the counts, for the sake of rules 12 and 14.
 - The mailbox has to be a file, and not a pipe, since it's read more than once. It's never changed,
   or locked. Mail may arrive during a run, but a run that finds the mailbox rewritten under it stops
   and exits with 2. Run it again, and disregard any mail that it reported as refused.
