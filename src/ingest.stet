@@ -3,20 +3,11 @@
 import system
 import ./arrivals { SecondReading, Survey, survey_mailbox }
 import ./ledgers
-import ./mail { Origin }
 import ./mailboxes { Mailbox, MailboxChanged }
 import ./plans { Past, Plan }
 import ./policies { Policy }
+import ./reports { Report, Totals, Trouble }
 import ./store
-
-pub data Totals { stored: Int = 0, duplicates: Int = 0, refused: Int = 0, held: Int = 0 }
-
-pub Totals is Shown {
-  fn text(self) -> LogLine {
-    line: LogLine = "{@stored} stored, {@duplicates} duplicate, {@refused} refused"
-    if @held > 0 { "{line}, {@held} held" } else { line }
-  }
-}
 
 pub fn run(folder: Path, mailbox_path: Path, accepted: Text? = none) -> Totals {
   // A run that succeeds has saved a file for each snapshot that was put in order.
@@ -58,7 +49,8 @@ pub fn run(folder: Path, mailbox_path: Path, accepted: Text? = none) -> Totals {
   past = Past.load(folder, writer.history)
   survey = survey_mailbox(mailbox)
   plan = Plan.new(mailbox, survey.arrivals, writer.latest, past, policy)
-  var totals = report_skipped(survey, plan)
+  var report = Report.new()
+  report_skipped(edit report, survey, plan)
 
   // If a stored digest is damaged, that snapshot's own mail looks like another with its serial.
   unsettled = survey.arrivals.filter(arrival => not past.has_settled(arrival))
@@ -87,44 +79,38 @@ pub fn run(folder: Path, mailbox_path: Path, accepted: Text? = none) -> Totals {
     }
 
     name = store.file_name(writer.append(snapshot, arrival.id))
-    totals.stored += 1
+    report.totals.stored += 1
     Console.line("stored serial {waiting.serial} as {name}: {arrival.origin}")
   }
 
-  totals.report_held(survey, plan)
-  totals
+  report_held(edit report, survey, plan)
+  report.finish()
+  report.totals
 }
 
 // Lists the mail that's ignored or refused, and counts the duplicates.
-fn report_skipped(survey: Survey, plan: Plan) -> Totals {
-  var totals = Totals {}
+fn report_skipped(edit report: Report, survey: Survey, plan: Plan) {
   for finding in survey.findings {
     match finding {
       :no_snapshot(origin) => Console.line("ignored {origin}: no snapshot is attached")
-      :unreadable(origin, reason) => totals.refuse(origin, reason)
+      :unreadable(origin, reason) => report.add(Trouble { kind: :refused, origin, reason })
       :snapshot(ticket) => match plan.verdicts[ticket] {
         :queued | :held(_) => {}
-        :duplicate => totals.duplicates += 1
-        :refused(reason) => {
-          totals.refuse(survey.arrivals[ticket].origin, system.unquoted_line(reason))
+        :duplicate => report.totals.duplicates += 1
+        :refused(text, is_as_before) => {
+          origin = survey.arrivals[ticket].origin
+          reason = system.unquoted_line(text)
+          report.add(Trouble { kind: :refused, origin, reason, is_as_before })
         }
       }
     }
   }
-
-  totals
 }
 
-fn Totals.report_held(edit self, survey: Survey, plan: Plan) {
+fn report_held(edit report: Report, survey: Survey, plan: Plan) {
   for ticket, arrival in survey.arrivals {
-    :held(reason) = plan.verdicts[ticket] else continue
-    @held += 1
-    details = system.unquoted_line("{reason}, sha256 {arrival.id.digest}")
-    Console.line("held {arrival.origin}: {details}")
+    :held(text) = plan.verdicts[ticket] else continue
+    reason = system.unquoted_line("{text}, sha256 {arrival.id.digest}")
+    report.add(Trouble { kind: :held, origin: arrival.origin, reason })
   }
-}
-
-fn Totals.refuse(edit self, origin: Origin, reason: LogLine) {
-  @refused += 1
-  Log.line("refused {origin}: {reason}")
 }

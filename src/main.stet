@@ -59,7 +59,6 @@ fn run(command: Command) -> u8 {
   match command {
     :ingest(folder, mailbox, waiver) => {
       totals = ingest.run(folder.path(), mailbox.path(), waiver.accept)
-      Console.line("{totals}")
       if totals.held > 0 { exit_held } else if totals.refused > 0 { exit_refused } else { 0 }
     }
     :preview(folder, mailbox, digest) => {

@@ -50,7 +50,11 @@ fn Past.standing_holds(self, arrivals: [Arrival], accepted: Text?) -> Reasons {
   @holds.filter((key, _) => earlier.has(key))
 }
 
-pub type Verdict = queued | duplicate | refused(reason: Text) | held(reason: Text)
+pub type Verdict =
+  | queued
+  | duplicate
+  | refused(reason: Text, is_as_before: Bool)
+  | held(reason: Text)
 
 // There's a verdict for each arrival, and the queue's tickets are their indexes. `known` has the
 // snapshots that are stored or queued.
@@ -152,7 +156,7 @@ fn passes_sender_rule(arrival: Arrival, policy: Policy) -> Bool {
 
 fn Plan.consider(edit self, arrival: Arrival, ticket: Size, policy: Policy) -> Verdict {
   if @known.has(arrival.id) { return :duplicate }
-  if @refusals.get(arrival.key) is some(reason) { return :refused("as before, {reason}") }
+  if @refusals.get(arrival.key) is some(reason) { return :refused(reason, is_as_before: true) }
   if @holds.get(arrival.key) is some(reason) { return :held(reason) }
 
   serial = arrival.id.serial
@@ -165,7 +169,7 @@ fn Plan.consider(edit self, arrival: Arrival, ticket: Size, policy: Policy) -> V
   if @queue.offer(Waiting { serial, ticket }) is some(refusal) {
     reason = explain(serial, refusal)
     @refusals[arrival.key] = reason
-    return :refused(reason)
+    return :refused(reason, is_as_before: false)
   }
 
   @known.add(arrival.id)
