@@ -9,7 +9,12 @@ import ./policies { Policy }
 import ./reports { Report, Totals, Trouble }
 import ./store
 
-pub fn run(folder: Path, mailbox_path: Path, accepted: Text? = none) -> Totals {
+pub fn run(
+  folder: Path,
+  mailbox_path: Path,
+  accepted: Text? = none,
+  is_new_only: Bool = false,
+) -> Totals {
   // A run that succeeds has saved a file for each snapshot that was put in order.
   claim if succeeds {
     any Plan.new(_, _, _, _, _) returned made {
@@ -40,7 +45,7 @@ pub fn run(folder: Path, mailbox_path: Path, accepted: Text? = none) -> Totals {
 
   // Refusals and holds are only saved before the snapshots, and none is stored if that fails.
   claim before store.Writer.append(_, _, _) { ledgers.save never failed }
-  claim before ledgers.save(_, _, _) { store.Writer.append never called }
+  claim before ledgers.save(_, ledger, _) { ledger is :known or store.Writer.append never called }
 
   mailbox = Mailbox.open(mailbox_path)
   if accepted is not none { plans.require_store(folder) }
@@ -49,7 +54,7 @@ pub fn run(folder: Path, mailbox_path: Path, accepted: Text? = none) -> Totals {
   past = Past.load(folder, writer.history)
   survey = survey_mailbox(mailbox)
   plan = Plan.new(mailbox, survey.arrivals, writer.latest, past, policy)
-  var report = Report.new()
+  var report = Report.new(folder, is_new_only)
   report_skipped(edit report, survey, plan)
 
   // If a stored digest is damaged, that snapshot's own mail looks like another with its serial.
@@ -84,7 +89,7 @@ pub fn run(folder: Path, mailbox_path: Path, accepted: Text? = none) -> Totals {
   }
 
   report_held(edit report, survey, plan)
-  report.finish()
+  report.finish(folder)
   report.totals
 }
 

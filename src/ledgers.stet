@@ -1,8 +1,8 @@
-// Remembers which mail was refused for its serial, and which is held.
+// Remembers which mail was refused for its serial, which is held, and which trouble is known.
 //
-// Such mail stays in the mailbox, and as the registry's serial moves on, an ambiguous or older one
-// comes to look newer, and a distant one comes within the limits. A later run would then apply it,
-// and refuse all the real snapshots.
+// Refused and held mail stays in the mailbox, and as the registry's serial moves on, an ambiguous
+// or older one comes to look newer, and a distant one comes within the limits. A later run would
+// then apply it, and refuse all the real snapshots.
 import codec
 import io
 import sha256
@@ -11,9 +11,10 @@ import ./mail { Origin }
 import ./snapshots { Id }
 
 // Each is kept in the store's file of the same name.
-pub type Ledger = refused | held
+pub type Ledger = refused | held | known
 
-// The reason for each refusal or hold, by `key`.
+// The reason for each refusal or hold, by `key`. For known trouble, it's the line that reported it,
+// by the key that src/reports.stet gives it.
 pub type Reasons = Map<Text, Text>
 
 // This leaves out the mail's position and its other headers, which mail programs change. A snapshot

@@ -18,22 +18,25 @@ claim never uses files except [
   io.Folder.save,
 ]
 
-// Only the lists of refused and held mail are ever replaced, and they have no snapshot's name.
+// Only the lists of refused mail, held mail and known trouble are ever replaced, and they have no
+// snapshot's name.
 claim before io.Folder.save(_, name, _, _, _) {
-  (name == "refused" or name == "held") and every number: Int { name != store.file_name(number) }
+  (name == "refused" or name == "held" or name == "known")
+    and every number: Int { name != store.file_name(number) }
 }
 
 claim never uses io.save_new except [store.Writer.append]
 
 // Turns registry snapshots that came by email into a base copy and journals.
 type Command =
-  | ingest(store: cli.File, mailbox: cli.File, Waiver)  // store the new snapshots in an mbox file
+  | ingest(store: cli.File, mailbox: cli.File, Options)  // store the new snapshots in an mbox file
   | preview(store: cli.File, mailbox: cli.File, hex: Text)  // print a held snapshot's journal
   | rebuild(store: cli.File, Choice)  // print a stored snapshot, by default the latest
   | verify(store: cli.File)  // check that every snapshot rebuilds to match its original
 
-data Waiver {
-  accept: Text?,  // waive the policy for the held snapshot that has this SHA-256
+data Options {
+  accept: Text?,      // waive the policy for the held snapshot that has this SHA-256
+  is_new_only: Bool,  // leave out the refusals and holds that an earlier --new-only run reported
 }
 
 data Choice {
@@ -42,7 +45,7 @@ data Choice {
 } where serial is none or journal is none, "--serial and --journal can't be used together"
 
 Command is cli.Cli
-Waiver is cli.Cli { accept as "--accept HEX" }
+Options is cli.Cli { accept as "--accept HEX", is_new_only as "--new-only" }
 Choice is cli.Cli { serial as "--serial N", journal as "--journal N" }
 
 const exit_refused: u8 = 1
@@ -57,8 +60,8 @@ fn Choice.target(self) -> inspect.Target {
 
 fn run(command: Command) -> u8 {
   match command {
-    :ingest(folder, mailbox, waiver) => {
-      totals = ingest.run(folder.path(), mailbox.path(), waiver.accept)
+    :ingest(folder, mailbox, options) => {
+      totals = ingest.run(folder.path(), mailbox.path(), options.accept, options.is_new_only)
       if totals.held > 0 { exit_held } else if totals.refused > 0 { exit_refused } else { 0 }
     }
     :preview(folder, mailbox, digest) => {

@@ -1328,3 +1328,151 @@ test "holding, accepting and previewing at once act as if one ran after the othe
     check_concurrent(first, second)
   })
 }
+
+fn ingest_new(entries: [Text]) -> CommandResult {
+  write_file("mail", entries.join(""))
+  run_command("ingest db mail --new-only")
+}
+
+fn cut_entry(name: Str) -> Text { in_mailbox(message(name, "serial 12\na 2\n")) }
+
+const cut_short = "its snapshot is malformed: it stops before \"end of snapshot\""
+const reused = "serial 10 has already been used for different records"
+
+fn refused(mail: Str, reason: Str) -> Text { "refused {mail}: {reason}\n" }
+
+test "--new-only reports each refusal and hold once, and a plain run reports them all"
+    with scenarios {
+  with_tool(() => {
+    write_file("db/policy", "max-jump 1000\n")
+    far = entry("2", 5000, "a 1;b 2")
+    rival = entry("3", 10, "a 9")
+    next = entry("4", 11, "a 2")
+    late = entry("6", 9, "a 0")
+    expect ingest_new([entry("1", 10, "a 1"), far, rival]) == CommandResult {
+      exit_code: 4,
+      stdout: stored(10, 0, named(1, "1"))
+        + held(named(2, "2"), 5000, "a 1;b 2", "jumps 4990 from 10")
+        + "1 stored, 0 duplicate, 1 refused, 1 held\n",
+      stderr: refused(named(3, "3"), reused),
+    }
+
+    expect run_command("ingest db mail --new-only")
+      == CommandResult { stdout: "0 stored, 1 duplicate, 0 refused, 2 known\n" }
+
+    expect ingest_new([far, rival, next, cut_entry("5")]) == CommandResult {
+      exit_code: 1,
+      stdout: "{stored(11, 1, named(3, "4"))}1 stored, 0 duplicate, 1 refused, 2 known\n",
+      stderr: refused(named(4, "5"), cut_short),
+    }
+
+    older = "serial 9 is older than 11, which is already applied"
+    expect ingest_mail([far, rival, next, cut_entry("5"), late]) == CommandResult {
+      exit_code: 4,
+      stdout: held(named(1, "2"), 5000, "a 1;b 2", "jumps 4990 from 10")
+        + "0 stored, 1 duplicate, 3 refused, 1 held\n",
+      stderr: refused(named(2, "3"), "as before, {reused}")
+        + refused(named(4, "5"), cut_short)
+        + refused(named(5, "6"), older),
+    }
+
+    expect run_command("ingest db mail --new-only") == CommandResult {
+      exit_code: 1,
+      stdout: "0 stored, 1 duplicate, 1 refused, 3 known\n",
+      stderr: refused(named(5, "6"), "as before, {older}"),
+    }
+
+    write_file("mail", far + rival + next + late)
+    expect preview_of(5000, "a 1;b 2")
+      == CommandResult { stdout: "journal 11 to 5000\nchange a 1\nadd b 2\nend of journal\n" }
+    expect run_command("ingest db mail --new-only --accept {digest(5000, "a 1;b 2")}")
+      == CommandResult {
+        stdout: "{stored(5000, 2, named(1, "2"))}1 stored, 1 duplicate, 0 refused, 2 known\n",
+      }
+  })
+}
+
+test "a mail with no Message-ID or Date is never known" with scenarios {
+  headers = each("", "Message-ID:\n", "Message-ID: \nDate: =?utf-8?q?_?=\n")
+  with_tool(() => {
+    nameless = in_mailbox(headers + attachment("7bit", snapshot(10, "a 9")))
+    expect last_line(ingest_new([entry("1", 10, "a 1"), nameless]))
+      == "1 stored, 0 duplicate, 1 refused"
+
+    again = run_command("ingest db mail --new-only")
+    expect again.exit_code == 1 and again.stdout == "0 stored, 1 duplicate, 1 refused\n"
+    expect again.stderr.ends_with(": as before, {reused}\n")
+  })
+}
+
+test "trouble of every kind becomes known, and ignored mail is still listed" with scenarios {
+  with_tool(() => {
+    write_file("db/policy", "sender ops@r\nmax-delete 0%\n")
+    _ = ingest_mail([entry_from("ops@r", "a", 10, "x 1")])
+    entries = [
+      in_mailbox(multipart("hello", [])),
+      in_mailbox(multipart("garbled", [attachment("base64", "c2Vy!aWFs")])),
+      in_mailbox(message("other", "%PDF-1.4\n")),
+      cut_entry("cut"),
+      entry("stranger", 11, "x 2"),
+      entry_from("ops@r", "empty", 11, ""),
+      entry_from("ops@r", "late", 9, "x 2"),
+      entry_from("ops@r", "opposite", 2_147_483_658, "x 2"),
+    ]
+    expect last_line(ingest_new(entries)) == "0 stored, 0 duplicate, 5 refused, 2 held"
+    expect ingest_new(entries.reversed()) == CommandResult {
+      stdout: "ignored {named(8, "hello")}: no snapshot is attached\n"
+        + "0 stored, 0 duplicate, 0 refused, 7 known\n",
+    }
+  })
+}
+
+// What may set later trouble apart from known trouble, and whether that makes it new.
+table Change | from: Str   | to: Str           | is_new: Bool {
+  sender     | "From: a"   | "From: b"         | false
+  subject    | "dump"      | "[registry] dump" | false
+  folding    | "2027 06"   | "2027\n 06"       | false
+  records    | "x 2"       | "x 9"             | false
+  message_id | "<bad@"     | "<again@"         | true
+  no_id      | "Message-"  | "Old-"            | true
+  date       | "06:00:01"  | "12:00:01"        | true
+  no_date    | "Date:"     | "Old:"            | true
+  reason     | "serial 10" | "serial 9"        | true
+  cut        | "end of"    | "y"               | true
+}
+
+test "trouble is recognized by its mail's Message-ID and Date, and its reason" with scenarios {
+  change = each(Change.all)
+  with_tool(() => {
+    bad = in_mailbox(
+      "From: a@registry.example\nSubject: dump\nDate: Thu, 7 Jan 2027 06:00:01 +0000\n"
+        + multipart("bad", [attachment("7bit", snapshot(10, "x 2"))])
+    )
+    expect ingest_new([entry("a", 10, "x 1"), bad]).exit_code == 1
+
+    later = bad.replace(change.from, change.to)
+    expect later != bad
+    expect ingest_new([later]).exit_code == if change.is_new { 1 } else { 0 }
+
+    // Either header is enough, and the first trouble is still known after its mail has been away.
+    expect ingest_new([later, bad]).stdout == "0 stored, 0 duplicate, 0 refused, 2 known\n"
+  })
+}
+
+test "a hold is new if its digest is, and so is a held mail's refusal" with scenarios {
+  with_tool(() => {
+    write_file("db/policy", "sender ops@r\n")
+    _ = ingest_new([entry_from("ops@r", "a", 10, "x 1"), entry("b", 10, "x 2")])
+    expect ingest_new([entry("b", 10, "x 2"), entry("b", 10, "x 3")]) == CommandResult {
+      exit_code: 4,
+      stdout: held(named(2, "b"), 10, "x 3", unlisted)
+        + "0 stored, 0 duplicate, 0 refused, 1 held, 1 known\n",
+    }
+
+    expect run_command("ingest db mail --new-only --accept {digest(10, "x 2")}") == CommandResult {
+      exit_code: 1,
+      stdout: "0 stored, 0 duplicate, 1 refused, 1 known\n",
+      stderr: refused(named(1, "b"), reused),
+    }
+  })
+}

@@ -1,12 +1,26 @@
-// Tells the administrator of refused and held mail, and keeps a run's totals.
+// Tells the administrator of refused and held mail, and keeps a run's totals. With `--new-only`, it
+// leaves out the trouble that's known, which is what an earlier such run has reported.
+import codec
+import sha256
+import system { Stdout }
+import unix { Stderr }
+import ./ledgers { Reasons }
 import ./mail { Origin }
 
-pub data Totals { stored: Int = 0, duplicates: Int = 0, refused: Int = 0, held: Int = 0 }
+pub data Totals {
+  stored: Int = 0,
+  duplicates: Int = 0,
+  refused: Int = 0,
+  held: Int = 0,
+  known: Int = 0,
+}
 
 pub Totals is Shown {
   fn text(self) -> LogLine {
-    line: LogLine = "{@stored} stored, {@duplicates} duplicate, {@refused} refused"
-    if @held > 0 { "{line}, {@held} held" } else { line }
+    var line: LogLine = "{@stored} stored, {@duplicates} duplicate, {@refused} refused"
+    if @held > 0 { line = "{line}, {@held} held" }
+    if @known > 0 { line = "{line}, {@known} known" }
+    line
   }
 }
 
@@ -25,21 +39,69 @@ pub Trouble is Shown {
   }
 }
 
-pub type Report { pub totals: Totals }
+// Later runs recognize it by this, unless its mail has nothing to be recognized by. A header may
+// decode to any text, so each comes after its size.
+fn Trouble.key(self) -> Text? {
+  id = @origin.message_id else ""
+  date = @origin.date else ""
+  if id.is_blank() and date.is_blank() { return none }
+  codec.hex(sha256.sha256("{id.size} {id} {date.size} {date} {@kind.name} {@reason}"))
+}
 
-pub fn Report.new() -> Report { Report { totals: Totals {} } }
-
-pub fn Report.add(edit self, trouble: Trouble) {
-  match trouble.kind {
-    :refused => {
-      @totals.refused += 1
-      Log.line("{trouble}")
-    }
+// Returns false if the line was lost. A hold's is only buffered, so `Stdout.flush` has the last
+// word.
+fn Trouble.print(self) -> Bool {
+  match @kind {
+    :refused => Stderr.write("{self}\n") is :done
     :held => {
-      @totals.held += 1
-      Console.line("{trouble}")
+      Console.line("{self}")
+      true
     }
   }
 }
 
-pub fn Report.finish(self) { Console.line("{@totals}") }
+// `known` is none if this run is to leave nothing out, and make nothing known. `printed` has the
+// lines that this run has printed, by their keys.
+pub type Report { pub totals: Totals = Totals {}, known: Reasons?, printed: Reasons = Reasons() }
+
+// The caller has to hold the store's lock until `finish`. A list that can't be read is only warned
+// of, since it mustn't stop snapshots from being stored.
+pub fn Report.new(folder: Path, is_new_only: Bool) -> Report {
+  if not is_new_only { return Report { known: none } }
+
+  known = ledgers.load(folder, :known) catch e {
+    Log.line("journaler: all trouble is reported as new, since the known list can't be read: {e}")
+    return Report { known: none }
+  }
+
+  Report { known }
+}
+
+pub fn Report.add(edit self, trouble: Trouble) {
+  key = trouble.key()
+  if @known is some(known) and key is some(found) and known.has(found) {
+    @totals.known += 1
+    return
+  }
+
+  match trouble.kind {
+    :refused => @totals.refused += 1
+    :held => @totals.held += 1
+  }
+
+  if trouble.print() and key is some(found) { @printed[found] = "{trouble}" }
+}
+
+// Prints the totals, and then makes the new trouble known. This has to be the last thing that a run
+// does, and it can't fail, since a save that fails may still have replaced the list.
+pub fn Report.finish(self, folder: Path) {
+  Console.line("{@totals}")
+
+  var known = copy (@known else return)
+  if @printed.is_empty() or Stdout.flush() is not :done { return }
+
+  for key, line in @printed { known[key] = line }
+  ledgers.save(folder, :known, known) catch e {
+    Log.line("journaler: this trouble may be reported again, since it can't be made known: {e}")
+  }
+}
