@@ -1,4 +1,5 @@
 // These tests run the real main on a simulated machine.
+import codec
 import sim
 import server/scenarios {
   CommandResult, check_concurrent, power_loss, read_file, run_command, write_file,
@@ -1474,5 +1475,120 @@ test "a hold is new if its digest is, and so is a held mail's refusal" with scen
       stdout: "0 stored, 0 duplicate, 1 refused, 1 known\n",
       stderr: refused(named(1, "b"), reused),
     }
+  })
+}
+
+// Under `troubled_policy`, two of these are stored, one is held and two are refused.
+fn troubled_mail() -> List<Text> {
+  [
+    entry("a", 10, "x 1"),
+    entry("far", 5000, "x 2"),
+    entry("rival", 10, "x 3"),
+    cut_entry("cut"),
+    entry("b", 11, "x 4"),
+  ]
+}
+
+const troubled_policy = "max-jump 1000\n"
+
+fn reports_on(result: CommandResult, name: Str) -> Bool {
+  "{result.stdout}{result.stderr}".contains("<{name}@registry.example>\": ")
+}
+
+test "whatever interrupts a --new-only run, no trouble goes unreported" with scenarios {
+  set_time_limit(120s)
+  with_tool(() => {
+    write_file("db/policy", troubled_policy)
+    write_file("mail", troubled_mail().join(""))
+
+    var first = CommandResult {}
+    simulate(() => { first = run_command("ingest db mail --new-only") })
+    second = run_command("ingest db mail --new-only")
+    for name in ["far", "rival", "cut"] {
+      expect reports_on(second, name)
+        or (reports_on(first, name) and last_line(first).ends_with("2 refused, 1 held"))
+      if first.exit_code is 2 | 3 { expect reports_on(second, name) }
+    }
+
+    expect stored_snapshots() == [snapshot(10, "x 1"), snapshot(11, "x 4")]
+    expect run_command("ingest db mail --new-only")
+      == CommandResult { stdout: "0 stored, 2 duplicate, 0 refused, 3 known\n" }
+  })
+}
+
+test "a run that finds damage makes nothing known, though it has reported it" with scenarios {
+  with_tool(() => {
+    entries = [entry("a", 1, "x 1"), entry("b", 2, "x 2"), cut_entry("cut")]
+    _ = ingest_mail(entries)
+    tamper("base", "sha256 ", "sha256 0")
+    result = ingest_new(entries)
+    expect result.exit_code == 3 and reports_on(result, "cut")
+
+    tamper("base", "sha256 0", "sha256 ")
+    expect last_line(ingest_new(entries)) == "0 stored, 2 duplicate, 1 refused"
+  })
+}
+
+test "a list of known trouble that can't be read is left alone, and holds up nothing"
+    with scenarios {
+  with_tool(() => {
+    write_file("db/known", "someone else's notes\n")
+    entries = [entry("a", 1, "x 1"), cut_entry("cut")]
+    expect ingest_new(entries) == CommandResult {
+      exit_code: 1,
+      stdout: "{stored(1, 0, named(1, "a"))}1 stored, 0 duplicate, 1 refused\n",
+      stderr: "journaler: all trouble is reported as new, since the known list can't be read: "
+        + "line 1 of the store's file \"known\" isn't a key and a reason\n"
+        + refused(named(2, "cut"), cut_short),
+    }
+
+    expect read_file("db/known") == "someone else's notes\n"
+    expect ingest_mail(entries).stderr == refused(named(2, "cut"), cut_short)
+  })
+}
+
+test "a list of known trouble that can't be saved is warned of" with scenarios {
+  with_tool(() => {
+    _ = ingest_mail([])
+    write_file("mail", cut_entry("cut"))
+    scenarios.set_disk_fault(:full)
+    result = run_command("ingest db mail --new-only")
+    expect result.exit_code == 1
+    expect result.stderr.starts_with(
+      refused(named(1, "cut"), cut_short)
+        + "journaler: this trouble may be reported again, since it can't be made known: "
+    )
+
+    scenarios.set_disk_fault(:ok)
+    expect run_command("ingest db mail --new-only").stderr == refused(named(1, "cut"), cut_short)
+  })
+}
+
+test "whatever a mail's headers hold, its trouble is known until its line is deleted" (
+  header: List<u8>,
+) with scenarios {
+  with_tool(() => {
+    id = "Message-ID: x=?utf-8?b?{codec.base64(header)}?=\n"
+    entries = [in_mailbox(id + attachment("7bit", "serial 1\n"))]
+    first = ingest_new(entries)
+    expect first.exit_code == 1
+    expect read_file("db/known")?.cut(' ').1 == first.stderr
+    expect ingest_new(entries)
+      == CommandResult { stdout: "0 stored, 0 duplicate, 0 refused, 1 known\n" }
+
+    write_file("db/known", "")
+    expect ingest_new(entries) == first
+  })
+}
+
+test "two --new-only runs at once report shared trouble once, and each keeps the other's"
+    with scenarios {
+  set_time_limit(120s)
+  run_as_written()
+  with_tool(() => {
+    _ = ingest_mail([])
+    write_file("one", cut_entry("shared") + cut_entry("a"))
+    write_file("other", cut_entry("shared") + cut_entry("b"))
+    check_concurrent("ingest db one --new-only", "ingest db other --new-only")
   })
 }

@@ -69,6 +69,36 @@ expect_exit 0 "$PROGRAM" rebuild db --serial 4294967295
 printf 'serial 4294967295\na 0\nb 2\nend of snapshot\n' | cmp - out
 expect_text db/base "original 4294967295 sha256 $(sha256sum < out | cut -d ' ' -f 1)"
 
+# Runs ingest --new-only on mail that's refused or held, with its output redirected as $1 says.
+ingest_new() { eval '"$PROGRAM" ingest alerts troubled --new-only' "$1"; }
+
+mkdir alerts
+echo 'max-jump 5' > alerts/policy
+{ mail 1 'a 1'; mail 1 'a 2'; mail 100 'a 3'; } | sed 's/^Subject:/Message-ID:/' > troubled
+expect_exit 4 "$PROGRAM" ingest alerts troubled
+
+# Trouble doesn't become known if its report is lost to a closed pipe, a closed stream or a full disk.
+python3 -c '
+import os, subprocess, sys
+reader, writer = os.pipe()
+os.close(reader)
+sys.exit(subprocess.run(sys.argv[1:], stdout=writer, stderr=writer).returncode == 0)
+' "$PROGRAM" ingest alerts troubled --new-only
+expect_exit 4 ingest_new '>&- 2>&-'
+expect_exit 4 ingest_new '> /dev/full'
+test ! -e alerts/known
+expect_exit 4 ingest_new '2> /dev/full'
+expect_text out '0 stored, 1 duplicate, 1 refused, 1 held'
+expect_exit 1 ingest_new ''
+expect_text out '0 stored, 1 duplicate, 1 refused, 1 known'
+expect_exit 0 ingest_new ''
+
+# Saving the list of known trouble doesn't write through a link either.
+ln -sf base alerts/known
+expect_exit 4 ingest_new ''
+expect_text err 'symbolic link'
+expect_exit 0 "$PROGRAM" verify alerts
+
 expect_exit 2 "$PROGRAM" ingest other missing
 expect_text err 'no such file or folder'
 expect_exit 2 "$PROGRAM" ingest other db
