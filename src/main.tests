@@ -4,6 +4,7 @@ import sim
 import server/scenarios {
   CommandResult, check_concurrent, power_loss, read_file, run_command, write_file,
 }
+import ./known_model { Memory }
 import ./policy_model { Mail, Model, Settings }
 import ./sample_mail {
   attachment, digest, entry, entry_from, in_mailbox, message, multipart, snapshot, typed_attachment,
@@ -1590,5 +1591,55 @@ test "two --new-only runs at once report shared trouble once, and each keeps the
     write_file("one", cut_entry("shared") + cut_entry("a"))
     write_file("other", cut_entry("shared") + cut_entry("b"))
     check_concurrent("ingest db one --new-only", "ingest db other --new-only")
+  })
+}
+
+// Old mail is cleared out and new mail arrives. Then there's a run, which may try to accept a mail.
+data Round {
+  cleared: Cleared,
+  letters: Letters,
+  settings: Settings,
+  accepts: u8?,
+  is_by_hand: Bool,
+}
+
+type Cleared = Int where 0 <= it <= 2
+type Letters = List<(Mail, Mishap)> where it.size <= 5
+type Mishap = intact | cut | nameless
+type Rounds = List<Round> where it.size <= 6
+
+fn letter_entry(mail: Mail, mishap: Mishap) -> Text {
+  match mishap {
+    :intact => mail.entry()
+    :cut => cut_entry("m{mail.name}")
+    :nameless => mail.entry().replace("Message-ID", "Old-ID")
+  }
+}
+
+test "--new-only stores, refuses and holds as a plain run does, and reports as a model does" (
+  rounds: Rounds,
+) with scenarios {
+  set_time_limit(120s)
+  with_tool(() => {
+    var memory = Memory {}, letters = List<(Mail, Mishap)>()
+    for round in rounds {
+      letters.remove_range(0, min(round.cleared, letters.size))
+      letters.extend(round.letters)
+      write_file("mail", letters.map(((mail, mishap)) => letter_entry(mail, mishap)).join(""))
+      for folder in ["db", "twin"] { write_file("{folder}/policy", round.settings.file()) }
+
+      chosen = if round.accepts is some(at) { letters.get(at % max(letters.size, 1)) } else { none }
+      option = if chosen is some((mail, _)) { " --accept {mail.dump.digest()}" } else { "" }
+      plain = run_command("ingest twin mail{option}")
+      if round.is_by_hand {
+        expect run_command("ingest db mail{option}") == plain
+      } else {
+        expect run_command("ingest db mail{option} --new-only") == memory.with_new_only(plain)
+      }
+
+      for name in List.filled_by(30, number => store.file_name(number)) + ["refused", "held"] {
+        expect read_file("db/{name}") == read_file("twin/{name}")
+      }
+    }
   })
 }
