@@ -1,6 +1,6 @@
 // The `ingest` command. It goes through the mailbox to decide what to store and in what order, and
 // then reads those snapshots again to store them.
-import system
+import system { Stdout }
 import ./arrivals { SecondReading, Survey, survey_mailbox }
 import ./ledgers
 import ./mailboxes { Mailbox, MailboxChanged }
@@ -46,6 +46,36 @@ pub fn run(
   // Refusals and holds are only saved before the snapshots, and none is stored if that fails.
   claim before store.Writer.append(_, _, _) { ledgers.save never failed }
   claim before ledgers.save(_, ledger, _) { ledger is :known or store.Writer.append never called }
+
+  // Only a `--new-only` run leaves anything out, and it goes by the store's list.
+  claim before Report.add(report, _) {
+    if report.known is some(known) {
+      is_new_only and any ledgers.load(from, ledger) returned loaded {
+        from == folder and ledger is :known and identical(loaded, known)
+      }
+    }
+  }
+
+  // Only a `--new-only` run makes anything known, and then it stores no more and doesn't fail.
+  claim before ledgers.save(_, ledger, _) {
+    if ledger is :known { is_new_only }
+  }
+
+  claim before store.Writer.append(_, _, _) { ledgers.save(ledger: :known) never called }
+  claim if fails { ledgers.save(ledger: :known) never called }
+
+  // Whatever it adds to the list has been printed, and no standard output has been lost.
+  claim before ledgers.save(_, ledger, saved) {
+    if ledger is :known {
+      last Stdout.flush returned :done and any ledgers.load(from, loaded) returned known {
+        from == folder
+          and loaded is :known
+          and every key, _ in saved { known.has(key) or reports.was_printed(key) }
+      }
+    }
+  }
+
+  claim before reports.Trouble.print(_) { Stdout.flush never called }
 
   mailbox = Mailbox.open(mailbox_path)
   if accepted is not none { plans.require_store(folder) }
@@ -96,6 +126,8 @@ pub fn run(
 // Lists the mail that's ignored or refused, and counts the duplicates.
 fn report_skipped(edit report: Report, survey: Survey, plan: Plan) {
   for finding in survey.findings {
+    invariant report.follows_from(old report)
+
     match finding {
       :no_snapshot(origin) => Console.line("ignored {origin}: no snapshot is attached")
       :unreadable(origin, reason) => report.add(Trouble { kind: :refused, origin, reason })
@@ -114,6 +146,8 @@ fn report_skipped(edit report: Report, survey: Survey, plan: Plan) {
 
 fn report_held(edit report: Report, survey: Survey, plan: Plan) {
   for ticket, arrival in survey.arrivals {
+    invariant report.follows_from(old report)
+
     :held(text) = plan.verdicts[ticket] else continue
     reason = system.unquoted_line("{text}, sha256 {arrival.id.digest}")
     report.add(Trouble { kind: :held, origin: arrival.origin, reason })

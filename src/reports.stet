@@ -51,6 +51,13 @@ fn Trouble.key(self) -> Text? {
 // Returns false if the line was lost. A hold's is only buffered, so `Stdout.flush` has the last
 // word.
 fn Trouble.print(self) -> Bool {
+  claim if result {
+    match @kind {
+      :refused => any Stderr.write(bytes) returned :done { bytes == "{self}\n" }
+      :held => any Console.line(line) returned _ { line == @text() }
+    }
+  }
+
   match @kind {
     :refused => Stderr.write("{self}\n") is :done
     :held => {
@@ -60,9 +67,24 @@ fn Trouble.print(self) -> Bool {
   }
 }
 
+// Whether trouble that has this key has been printed.
+pub spec fn was_printed(key: Text) -> Bool {
+  any Trouble.print(trouble) returned true { trouble.key() == key }
+}
+
 // `known` is none if this run is to leave nothing out, and make nothing known. `printed` has the
 // lines that this run has printed, by their keys.
-pub type Report { pub totals: Totals = Totals {}, known: Reasons?, printed: Reasons = Reasons() }
+pub type Report {
+  pub totals: Totals = Totals {},
+  pub readonly known: Reasons?,
+  pub readonly printed: Reasons = Reasons(),
+}
+
+// Whether it has the same list as `earlier`, and has only noted what has really been printed since.
+pub spec fn Report.follows_from(self, earlier: Report) -> Bool {
+  identical(@known, earlier.known)
+    and every key, _ in @printed { earlier.printed.has(key) or was_printed(key) }
+}
 
 // The caller has to hold the store's lock until `finish`. A list that can't be read is only warned
 // of, since it mustn't stop snapshots from being stored.
@@ -78,7 +100,20 @@ pub fn Report.new(folder: Path, is_new_only: Bool) -> Report {
 }
 
 pub fn Report.add(edit self, trouble: Trouble) {
-  key = trouble.key()
+  // Trouble is left out just if it's on the list, and is otherwise printed and counted.
+  claim if @known is some(known) and trouble.key() is some(key) and known.has(key) {
+    Trouble.print never called and @totals == Totals { ..old @totals, known: old @totals.known + 1 }
+  } else {
+    Trouble.print(trouble) called
+      and @totals == match trouble.kind {
+        :refused => Totals { ..old @totals, refused: old @totals.refused + 1 }
+        :held => Totals { ..old @totals, held: old @totals.held + 1 }
+      }
+  }
+
+  claim @follows_from(old self)
+
+  key = if @known is none { none } else { trouble.key() }
   if @known is some(known) and key is some(found) and known.has(found) {
     @totals.known += 1
     return
