@@ -143,9 +143,22 @@ def check_many_held(mail_count):
         assert seconds < 30, (name, seconds)
 
 
+def check_much_known_trouble(mail_count):
+    # Half of these are cut short, and half have the base copy's serial.
+    files = [snapshot(0, [f"a {n}"]) if n % 2 == 0 else b"serial 1\n" for n in range(mail_count + 1)]
+    with open("known.mbox", "wb") as box:
+        for n, file in enumerate(files):
+            box.write(SEPARATOR + b"Message-ID: <%d@r>\nContent-Disposition: attachment\n\n%s\n" % (n, file))
+    arguments = ["ingest", "known", "known.mbox", "--new-only"]
+    first = subprocess.run([os.environ["PROGRAM"], *arguments], capture_output=True)
+    assert first.returncode == 1 and len(first.stderr.splitlines()) == mail_count
+    assert run(*arguments) == b"0 stored, 1 duplicate, 0 refused, %d known\n" % mail_count
+
+
 check_large_snapshots(int(os.environ.get("RECORDS", 200_000)))
 check_huge_mail()
 check_one_mail_with_many_snapshots(300)
 check_long_history(int(os.environ.get("MAILS", 500)))
 check_large_deletion(int(os.environ.get("RECORDS", 200_000)))
 check_many_held(10_000)
+check_much_known_trouble(100_000)
