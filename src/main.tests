@@ -1643,3 +1643,58 @@ test "--new-only stores, refuses and holds as a plain run does, and reports as a
     }
   })
 }
+
+const separator = "From ops@r Thu Jan  7 00:00:00 2027"
+
+// A mail with its own boundary, whose snapshot isn't encoded.
+fn plain_mail(name: Str, serial: Int) -> Text {
+  multipart(name, [attachment("7bit", snapshot(serial, "a 1"))]).replace("cut", "B{name}")
+}
+
+const contains_another = "it's damaged: it seems to contain another mail"
+
+fn refused_for_another(name: Str) -> CommandResult {
+  CommandResult {
+    exit_code: 1,
+    stdout: "0 stored, 0 duplicate, 1 refused\n",
+    stderr: refused(named(1, name), contains_another),
+  }
+}
+
+test "a mail that's appended to one cut in mid-line is reported" with scenarios {
+  with_tool(() => {
+    cut = "{separator}\n{plain_mail("1", 1).cut_text("of snapshot").0}"
+    first = ingest_new([cut])
+    expect first.exit_code == 1 and reports_on(first, "1")
+    expect ingest_new([cut, in_mailbox(plain_mail("2", 2))]) == refused_for_another("1")
+  })
+}
+
+test "a mail whose separator has no date is reported, and neither mail is stored" with scenarios {
+  with_tool(() => {
+    entries = [in_mailbox(plain_mail("1", 1)), "From MAILER-DAEMON\n{plain_mail("2", 2)}\n"]
+    expect ingest_mail(entries) == refused_for_another("1")
+    expect stored_snapshots().is_empty()
+  })
+}
+
+test "a cut text that contains another mail is refused, and holds up nothing" with scenarios {
+  with_tool(() => {
+    cut = "{separator}\nMessage-ID: <t@registry.example>\n\nHello the"
+    expect ingest_mail([cut, in_mailbox(plain_mail("2", 2)), in_mailbox(plain_mail("3", 3))])
+      == CommandResult {
+        ..refused_for_another("t"),
+        stdout: "{stored(3, 0, named(2, "3"))}1 stored, 0 duplicate, 1 refused\n",
+      }
+  })
+}
+
+test "a mail may mention a separator in its header and its text" with scenarios {
+  with_tool(() => {
+    note = "\nFrom the registry, with thanks\nfor your patience: here it is.\n\n"
+      + ">{separator}\nSubject: an earlier notice\n\nIt was sent {separator}\n"
+    text = multipart("1", [note, attachment("7bit", snapshot(1, "a 1"))])
+    expect ingest_mail([in_mailbox("X-Mailbox-Line: {separator}\n{text}")])
+      == CommandResult { stdout: "{stored(1, 0, named(1, "1"))}1 stored, 0 duplicate, 0 refused\n" }
+  })
+}
