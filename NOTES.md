@@ -69,6 +69,9 @@ None.
   and isn't put in STORE/refused.
 - A mailbox's first message isn't counted or listed if it has an X-IMAP header and would otherwise
   be ignored, since that's where a mail program keeps its own data.
+- In mid-line, a whole separator is `From `, a one-word sender, and a date with a time and a year, in
+  any form that the mailbox's own separators may have. No lower-case word or punctuation may follow.
+  A header's name is any printable ASCII with no blank, so a line that begins `https:` has one.
 - A badly wrapped header is put up with, unless it cuts off a part's header so that a snapshot could
   be missed. Then the mail is refused as damaged.
 - Of a snapshot's bad lines, only the first is reported. A snapshot with a record that looks like a

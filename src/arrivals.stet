@@ -19,9 +19,14 @@ pub data Survey { arrivals: List<Arrival> = [], findings: List<Finding> = [] }
 
 pub fn survey_mailbox(mailbox: Mailbox) -> Survey {
   var survey = Survey {}, mail_count = 0
-  mailbox.each_message((message, offset) => {
+  mailbox.each_message(entry => {
     mail_count += 1
-    survey.read_mail(message, mail.origin(mail_count, message), offset)
+    origin = mail.origin(mail_count, entry.message)
+    if entry.seems_to_contain_another {
+      survey.findings.push(:unreadable(origin, "it's damaged: it seems to contain another mail"))
+    } else {
+      survey.read_mail(entry.message, origin, entry.offset)
+    }
   })
 
   survey

@@ -39,8 +39,8 @@ test "a mailbox that's rewritten during the first reading is noticed" {
   entries = [1, 2, 3].map(serial => entry("m{serial}", serial, "x {"y".repeat(200_000)}"))
   io.save("mail", entries.join(""))
   mailbox = Mailbox.open("mail")
-  expect mailbox.each_message((_, offset) => {
-    if offset == 0 {
+  expect mailbox.each_message(found => {
+    if found.offset == 0 {
       io.open_to_write("mail").write_at(0, entries.join("").replace("<m1@", "<m1.marked@"))
     }
   }) fails MailboxChanged {}

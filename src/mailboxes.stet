@@ -3,7 +3,9 @@ import crc
 import io
 import system
 import extra/mbox
+import extra/mime
 import ./mail
+import ./separators { has_start_of_mail }
 
 pub type Mailbox { file: io.File }
 
@@ -38,10 +40,12 @@ fn is_folder_data(message: mbox.Message, offset: Size) -> Bool {
     and (mail.snapshot_files(message.bytes) catch _ { return false }).is_empty()
 }
 
-// Passes each message to `visit` in order, with its offset in the file. It fails at the end if the
-// file was rewritten meanwhile, since a message may then have been garbled or missed. New mail may
-// be added at any time.
-pub fn Mailbox.each_message<E>(self, visit: fn([u8], Size) fails E) {
+// A message, and its offset in the file.
+pub data Entry { message: [u8], offset: Size, seems_to_contain_another: Bool }
+
+// Passes each message to `visit` in order. It fails at the end if the file was rewritten meanwhile,
+// since a message may then have been garbled or missed. New mail may be added at any time.
+pub fn Mailbox.each_message<E>(self, visit: fn(Entry) fails E) {
   var input = @file.reader(), reader = new_reader(), checksum: u64 = 0
   loop {
     offset = reader.offset()
@@ -51,10 +55,29 @@ pub fn Mailbox.each_message<E>(self, visit: fn([u8], Size) fails E) {
       chunk
     }) else break
 
-    if not is_folder_data(message, offset) { visit(message.bytes, offset) }
+    seems_to_contain_another = @seems_to_contain_another(message.bytes, offset, reader.offset())
+    if seems_to_contain_another or not is_folder_data(message, offset) {
+      visit(Entry { message: message.bytes, offset, seems_to_contain_another })
+    }
   }
 
   if @checksum_up_to(input.position()) != checksum { fail MailboxChanged {} }
+}
+
+// `message` is what the reader made of the file's bytes from `start` to `end`.
+fn Mailbox.seems_to_contain_another(self, message: [u8], start: Size, end: Size) -> Bool {
+  if not has_start_of_mail(message) { return false }
+
+  // A line that's quoted in the file doesn't count, but the reader may have removed its `>`.
+  var input = @file.reader(at: start, max_bytes: end - start), reader = new_reader()
+  reader.keeps_quoting = true
+  again = reader.next(() => input.next()) catch mbox.FormatError(_) { none }
+  quoted = again else fail MailboxChanged {}
+
+  header_lines = mime.Headers.parse(message).raw.count(c => c == '\n')
+  var body = quoted.bytes[..]
+  for _ in 0..header_lines { body = body.cut('\n').1 else fail MailboxChanged {} }
+  has_start_of_mail(body)
 }
 
 fn Mailbox.checksum_up_to(self, end: Size) -> u64 {

@@ -48,7 +48,7 @@ test "wherever a mail is cut below its header, the next is read or reported" {
 table Line    | content: Str                               | is_first: Bool | is_second: Bool {
   undated     | "From MAILER-DAEMON"                       | true           | false
   prose       | "From here: on"                            | true           | false
-  appended    | "From me toFrom a@r Thu Jan  7 00:00:00 2027" | true        | false
+  appended    | "Hi From meFrom a@r Thu Jan  7 00:00:00 2027" | true        | false
   indented    | " From a@r Thu Jan  7 00:00:00 2027"       | true           | false
   in_field    | "Note: From a@r Thu Jan  7 00:00:00 2027"  | true           | true
   quoted      | ">From a@r Thu Jan  7 00:00:00 2027"       | false          | false
