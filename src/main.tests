@@ -1698,3 +1698,35 @@ test "a mail may mention a separator in its header and its text" with scenarios 
       == CommandResult { stdout: "{stored(1, 0, named(1, "1"))}1 stored, 0 duplicate, 0 refused\n" }
   })
 }
+
+fn pdf_entry() -> Text {
+  in_mailbox(multipart("p", [typed_attachment("application/pdf", "%PDF")]))
+}
+
+test "a mail with an unreadable attachment fails every --new-only run" with scenarios {
+  with_tool(() => {
+    gzipped = "Content-Type: application/gzip\n{attachment("base64", "H4sIAAAAAAAA")}"
+    unclosed = in_mailbox(multipart("z", [gzipped]).trim_suffix("--cut--\n"))
+    entries = [entry("1", 1, "a 1"), pdf_entry(), unclosed, cut_entry("c")]
+    first = ingest_new(entries)
+    expect last_line(first) == "1 stored, 0 duplicate, 3 refused"
+    expect reports_on(first, "p") and reports_on(first, "z")
+    expect ingest_new(entries) == CommandResult {
+      exit_code: 1,
+      stdout: "0 stored, 1 duplicate, 2 refused, 1 known\n",
+      stderr: first.stderr.trim_suffix(refused(named(4, "c"), cut_short)),
+    }
+  })
+}
+
+test "an unreadable attachment is reported even if the known list has it" with scenarios {
+  with_tool(() => {
+    line = refused("mail 1 id \"<p@r>\"", "none of its attachments is a snapshot")
+    write_file(
+      "db/known",
+      "4df4657cecbc12d2eeb00d8d811a63b899bc597169434d5d1b504eb6f71aa703 {line}",
+    )
+    expect ingest_new([pdf_entry().replace("@registry.example>", "@r>")])
+      == CommandResult { exit_code: 1, stdout: "0 stored, 0 duplicate, 1 refused\n", stderr: line }
+  })
+}
