@@ -11,8 +11,11 @@ pub data Place { offset: Size, index: Size }
 // A snapshot in the mail. Later runs recognize it by `key`.
 pub data Arrival { id: Id, origin: Origin, sender: Text?, place: Place, key: Text }
 
-// A ticket is an index in the survey's arrivals.
-pub type Finding = snapshot(ticket: Size) | no_snapshot(Origin) | unreadable(Origin, LogLine)
+pub type Finding =
+  | snapshot(ticket: Size)  // The ticket is an index in the survey's arrivals.
+  | no_snapshot(Origin)
+  | malformed(Origin, LogLine)
+  | unreadable(Origin, LogLine)  // The mail is damaged, or none of its attachments is a snapshot.
 
 // What the first reading found, in mailbox order.
 pub data Survey { arrivals: List<Arrival> = [], findings: List<Finding> = [] }
@@ -46,7 +49,7 @@ fn Survey.read_mail(edit self, message: [u8], origin: Origin, offset: Size) {
   sender = mail.sender(message)
   for index, file in files {
     snapshot = snapshots.parse(file) catch e {
-      @findings.push(:unreadable(origin, "its snapshot is malformed: {e}"))
+      @findings.push(:malformed(origin, "its snapshot is malformed: {e}"))
       continue
     }
 

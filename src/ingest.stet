@@ -47,6 +47,13 @@ pub fn run(
   claim before store.Writer.append(_, _, _) { ledgers.save never failed }
   claim before ledgers.save(_, ledger, _) { ledger is :known or store.Writer.append never called }
 
+  // A mail that can't be read may have a snapshot in it, so it counts as refused in every run.
+  claim if succeeds {
+    any survey_mailbox(_) returned found {
+      if found.findings.any(finding => finding is :unreadable(_, _)) { result.refused > 0 }
+    }
+  }
+
   // Only a `--new-only` run leaves anything out, and it goes by the store's list.
   claim before Report.add(report, _) {
     if report.known is some(known) {
@@ -130,6 +137,7 @@ fn report_skipped(edit report: Report, survey: Survey, plan: Plan) {
 
     match finding {
       :no_snapshot(origin) => Console.line("ignored {origin}: no snapshot is attached")
+      :malformed(origin, reason) => report.add(Trouble { kind: :refused, origin, reason })
       :unreadable(origin, reason) => report.add(Trouble { kind: :refused, origin, reason })
       :snapshot(ticket) => match plan.verdicts[ticket] {
         :queued | :held(_) => {}

@@ -5,10 +5,13 @@ import server/scenarios { CommandResult }
 // Each is a verdict, a Message-ID and a reason.
 pub data Memory { known: List<(Text, Text, Text)> = [] }
 
+// Returns none for a line that can't become known.
 fn trouble_in(line: Str) -> (Text, Text, Text)? {
   verdict = line.cut(' ').0
   if verdict != "refused" and verdict != "held" { return none }
   (id, reason) = (try line.cut_text(" id ").1).cut_text(": ")
+  if (try reason).starts_with("it's damaged") { return none }
+  if reason == "none of its attachments is a snapshot" { return none }
   (verdict, id, (try reason).trim_prefix("as before, "))
 }
 

@@ -59,6 +59,10 @@ fn Choice.target(self) -> inspect.Target {
 }
 
 fn run(command: Command) -> u8 {
+  claim if succeeds and result == 0 {
+    every ingest.run(_, _, _, _) returned totals { totals.refused <= 0 and totals.held <= 0 }
+  }
+
   match command {
     :ingest(folder, mailbox, options) => {
       totals = ingest.run(folder.path(), mailbox.path(), options.accept, options.is_new_only)

@@ -377,6 +377,8 @@ test "a mail with no snapshot only passes if it has just pictures and signatures
         stdout: "0 stored, 0 duplicate, 1 refused\n",
         stderr: refused_for_attachments(1, "m"),
       }
+
+      for _ in 0..2 { expect run_command("ingest db mail --new-only") == result }
     } else {
       expect result.exit_code == min(malformed, 1)
       expect result.stdout.ends_with("{good} stored, 0 duplicate, {malformed} refused\n")
@@ -1605,7 +1607,7 @@ data Round {
 
 type Cleared = Int where 0 <= it <= 2
 type Letters = List<(Mail, Mishap)> where it.size <= 5
-type Mishap = intact | cut | nameless
+type Mishap = intact | cut | nameless | damaged | not_a_snapshot
 type Rounds = List<Round> where it.size <= 6
 
 fn letter_entry(mail: Mail, mishap: Mishap) -> Text {
@@ -1613,6 +1615,8 @@ fn letter_entry(mail: Mail, mishap: Mishap) -> Text {
     :intact => mail.entry()
     :cut => cut_entry("m{mail.name}")
     :nameless => mail.entry().replace("Message-ID", "Old-ID")
+    :damaged => mail.entry().replace("--cut--\n", "")
+    :not_a_snapshot => in_mailbox(message("m{mail.name}", "%PDF-1.4\n"))
   }
 }
 
