@@ -15,8 +15,8 @@ None.
    appended. The one exception is a text that's cut in mid-line and has another appended.
 6. A rebuilt snapshot that doesn't match the original is never passed off as good.
 7. A crash, a full disk or a second run at the same time never damages what's stored.
-8. A run never exits with 0 while a mail has an attachment, other than a picture or a signature, and
-   no snapshot.
+8. No run exits with 0 while a mail is damaged, or has an attachment, other than a picture or a
+   signature, and no snapshot. That includes a `--new-only` run.
 9. No snapshot is stored against the policy, unless that very snapshot was accepted.
 10. A held snapshot never changes the base copy or a journal, and never gets another snapshot refused.
 11. Without `--accept`, a held mail is never stored, even after a crash.

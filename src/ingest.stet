@@ -1,7 +1,7 @@
 // The `ingest` command. It goes through the mailbox to decide what to store and in what order, and
 // then reads those snapshots again to store them.
 import system { Stdout }
-import ./arrivals { SecondReading, Survey, survey_mailbox }
+import ./arrivals { Finding, SecondReading, Survey, survey_mailbox }
 import ./ledgers
 import ./mailboxes { Mailbox, MailboxChanged }
 import ./plans { Past, Plan }
@@ -50,7 +50,7 @@ pub fn run(
   // A mail that can't be read may have a snapshot in it, so it counts as refused in every run.
   claim if succeeds {
     any survey_mailbox(_) returned found {
-      if found.findings.any(finding => finding is :unreadable(_, _)) { result.refused > 0 }
+      if has_unreadable(found.findings) { result.refused > 0 }
     }
   }
 
@@ -110,6 +110,7 @@ pub fn run(
     invariant store.Writer.append.calls.size == done and store.Writer.append never failed
     invariant writer.latest?.serial
       == if done == 0 { plan.queue.stored } else { plan.queue.waiting[done - 1].serial }
+    invariant if has_unreadable(survey.findings) { report.totals.refused > 0 }
 
     arrival = survey.arrivals[waiting.ticket]
     snapshot = second_reading.read(mailbox, arrival) else fail MailboxChanged {}
@@ -130,15 +131,26 @@ pub fn run(
   report.totals
 }
 
+spec fn has_unreadable(findings: [Finding]) -> Bool {
+  findings.any(finding => finding is :unreadable(_, _))
+}
+
 // Lists the mail that's ignored or refused, and counts the duplicates.
 fn report_skipped(edit report: Report, survey: Survey, plan: Plan) {
-  for finding in survey.findings {
-    invariant report.follows_from(old report)
+  claim if has_unreadable(survey.findings) { report.totals.refused > old report.totals.refused }
+
+  for done, finding in survey.findings {
+    invariant report.follows_from(old report) and report.totals.refused >= old report.totals.refused
+    invariant if has_unreadable(survey.findings[..done]) {
+      report.totals.refused > old report.totals.refused
+    }
 
     match finding {
       :no_snapshot(origin) => Console.line("ignored {origin}: no snapshot is attached")
       :malformed(origin, reason) => report.add(Trouble { kind: :refused, origin, reason })
-      :unreadable(origin, reason) => report.add(Trouble { kind: :refused, origin, reason })
+      :unreadable(origin, reason) => {
+        report.add(Trouble { kind: :refused, origin, reason, can_be_known: false })
+      }
       :snapshot(ticket) => match plan.verdicts[ticket] {
         :queued | :held(_) => {}
         :duplicate => report.totals.duplicates += 1
@@ -154,7 +166,7 @@ fn report_skipped(edit report: Report, survey: Survey, plan: Plan) {
 
 fn report_held(edit report: Report, survey: Survey, plan: Plan) {
   for ticket, arrival in survey.arrivals {
-    invariant report.follows_from(old report)
+    invariant report.follows_from(old report) and report.totals.refused == old report.totals.refused
 
     :held(text) = plan.verdicts[ticket] else continue
     reason = system.unquoted_line("{text}, sha256 {arrival.id.digest}")

@@ -1409,7 +1409,8 @@ test "a mail with no Message-ID or Date is never known" with scenarios {
   })
 }
 
-test "trouble of every kind becomes known, and ignored mail is still listed" with scenarios {
+test "all trouble but unreadable mail becomes known, and ignored mail is still listed"
+    with scenarios {
   with_tool(() => {
     write_file("db/policy", "sender ops@r\nmax-delete 0%\n")
     _ = ingest_mail([entry_from("ops@r", "a", 10, "x 1")])
@@ -1425,8 +1426,12 @@ test "trouble of every kind becomes known, and ignored mail is still listed" wit
     ]
     expect last_line(ingest_new(entries)) == "0 stored, 0 duplicate, 5 refused, 2 held"
     expect ingest_new(entries.reversed()) == CommandResult {
+      exit_code: 1,
       stdout: "ignored {named(8, "hello")}: no snapshot is attached\n"
-        + "0 stored, 0 duplicate, 0 refused, 7 known\n",
+        + "0 stored, 0 duplicate, 2 refused, 5 known\n",
+      stderr: refused_for_attachments(6, "other")
+        + "refused {named(7, "garbled")}: it's damaged: "
+        + "\"a part's Base64, quoted-printable or uuencode is damaged\"\n",
     }
   })
 }

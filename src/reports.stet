@@ -27,7 +27,13 @@ pub Totals is Shown {
 pub type Kind = refused | held
 
 // A refusal or a hold. A hold's reason includes its snapshot's digest.
-pub data Trouble { kind: Kind, origin: Origin, reason: LogLine, is_as_before: Bool = false }
+pub data Trouble {
+  kind: Kind,
+  origin: Origin,
+  reason: LogLine,
+  is_as_before: Bool = false,
+  can_be_known: Bool = true,
+}
 
 pub Trouble is Shown {
   fn text(self) -> LogLine {
@@ -39,9 +45,11 @@ pub Trouble is Shown {
   }
 }
 
-// Later runs recognize it by this, unless its mail has nothing to be recognized by. A header may
-// decode to any text, so each comes after its size.
+// Later runs recognize it by this, unless it can't be known or its mail has nothing to be
+// recognized by. A header may decode to any text, so each comes after its size.
 fn Trouble.key(self) -> Text? {
+  if not @can_be_known { return none }
+
   id = @origin.message_id else ""
   date = @origin.date else ""
   if id.is_blank() and date.is_blank() { return none }
@@ -89,6 +97,8 @@ pub spec fn Report.follows_from(self, earlier: Report) -> Bool {
 // The caller has to hold the store's lock until `finish`. A list that can't be read is only warned
 // of, since it mustn't stop snapshots from being stored.
 pub fn Report.new(folder: Path, is_new_only: Bool) -> Report {
+  claim result.totals == Totals {}
+
   if not is_new_only { return Report { known: none } }
 
   known = ledgers.load(folder, :known) catch e {
