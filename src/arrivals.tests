@@ -1,6 +1,6 @@
 import system { FakeDisk }
 import tasks
-import ./sample_mail { entry, in_mailbox }
+import ./sample_mail { attachment, entry, in_mailbox, multipart }
 
 with Fs, Disk, FileInfo, FileControl = FakeDisk.new()
 
@@ -29,4 +29,53 @@ const too_much = "it's damaged: it has too many files for the size of its header
 test "a mail with a long header and many uuencoded files is refused, in little memory" {
   junk = "Message-ID: junk\n{padding(900)}\n{junk_file.repeat(each(20_000, 200_000))}"
   expect survey_in_limited_memory([junk]) == (0, ["mail 2 id junk: {too_much}"])
+}
+
+// What may make a header long.
+type Bulk = padding | tiny_fields | parameter | from | subject | date | message_id
+
+fn long_header(bulk: Bulk, size: Size) -> Text {
+  long = "x".repeat(size)
+  match bulk {
+    :padding => padding(size / 100)
+    :tiny_fields => "a:\n".repeat(size / 3)
+    :parameter => "Content-Disposition: inline; x={long}\n"
+    :from => "From: {long}@r\n"
+    :subject => "Subject: {long}\n"
+    :date => "Date: {long}\n"
+    :message_id => "Message-ID: {long}\n"
+  }
+}
+
+// What a mail may have thousands of.
+type Item = junk | unclosed_junk | junk_in_part | uuencoded_snapshot | snapshot | malformed | note
+
+fn mail_of_many(header: Str, item: Item, count: Size) -> Text {
+  parts = List.filled(count, match item {
+    :junk => return "{header}\n{junk_file.repeat(count)}"
+    :unclosed_junk => return "{header}\n{"begin 644 x\n#86)C\nt\n".repeat(count)}"
+    :junk_in_part => return multipart("m", ["{header}\n{junk_file.repeat(count)}"])
+    :uuencoded_snapshot => return "{header}\n{uuencoded_snapshot.repeat(count)}"
+    :snapshot => attachment("7bit", "serial 2\nend of snapshot\n")
+    :malformed => attachment("7bit", "serial 2\n")
+    :note => "\nhello"
+  })
+
+  header + multipart("m", parts)
+}
+
+const uuencoded_snapshot = "begin 644 x\n9<V5R:6%L(#(*96YD(&]F('-N87!S:&]T\"@``\n`\nend\nt\n"
+
+test "no mail takes memory for its header over and over, whatever it has many of" {
+  set_time_limit(120s)
+  bulk = each(Bulk.all)
+  item = each(Item.all)
+
+  // The second is for mails that each stay within any limit on one.
+  (mail_count, header_size, item_count) = each((1, 200_000, 3_000), (20, 100_000, 120))
+  text = mail_of_many(long_header(bulk, header_size), item, item_count)
+  (snapshots, _) = survey_in_limited_memory(List.filled(mail_count, text))
+  if mail_count > 1 and item is :snapshot | :uuencoded_snapshot {
+    expect snapshots == mail_count * item_count
+  }
 }
