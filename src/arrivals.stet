@@ -8,13 +8,14 @@ import ./snapshots { Id, Snapshot }
 // Where to find a snapshot again: its mail's offset, and which of that mail's snapshots it is.
 pub data Place { offset: Size, index: Size }
 
-// A snapshot in the mail. Later runs recognize it by `key`.
-pub data Arrival { id: Id, origin: Origin, sender: Text?, place: Place, key: Text }
+// A snapshot in the mail. Later runs recognize it by `key`. A mail's headers may be long, so its
+// snapshots share one copy of them.
+pub data Arrival { id: Id, origin: Frozen<Origin>, sender: Frozen<Text>?, place: Place, key: Text }
 
 pub type Finding =
   | snapshot(ticket: Size)  // The ticket is an index in the survey's arrivals.
   | no_snapshot(Origin)
-  | malformed(Origin, LogLine)
+  | malformed(Frozen<Origin>, LogLine)
   | unreadable(Origin, LogLine)  // The mail is damaged, or none of its attachments is a snapshot.
 
 // What the first reading found, in mailbox order.
@@ -46,17 +47,24 @@ fn Survey.read_mail(edit self, message: [u8], origin: Origin, offset: Size) {
   }
 
   if files.is_empty() { @findings.push(:no_snapshot(origin)) }
-  sender = mail.sender(message)
+  shared_origin = Frozen.of(origin)
+  sender = mail.sender(message).map(address => Frozen.of(address))
   for index, file in files {
     snapshot = snapshots.parse(file) catch e {
-      @findings.push(:malformed(origin, "its snapshot is malformed: {e}"))
+      @findings.push(:malformed(shared_origin, "its snapshot is malformed: {e}"))
       continue
     }
 
     id = snapshot.id()
     key = ledgers.key(origin, id)
     @findings.push(:snapshot(@arrivals.size))
-    @arrivals.push(Arrival { id, origin, sender, place: Place { offset, index }, key })
+    @arrivals.push(Arrival {
+      id,
+      origin: shared_origin,
+      sender,
+      place: Place { offset, index },
+      key,
+    })
   }
 }
 

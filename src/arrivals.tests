@@ -4,11 +4,11 @@ import ./sample_mail { attachment, entry, in_mailbox, multipart }
 
 with Fs, Disk, FileInfo, FileControl = FakeDisk.new()
 
-// Surveys a good mail and then these, and fails the test if that takes over 200 MB. Returns how
-// many snapshots those have, and what's said of each mail that can't be read.
-fn survey_in_limited_memory(mails: [Text]) -> (Int, List<Text>) {
+// Surveys a good mail and then these, and fails the test if that takes too much memory. Returns
+// how many snapshots those have, and what's said of each mail that can't be read.
+fn survey_in_limited_memory(mails: [Text], megabytes: Size = 200) -> (Int, List<Text>) {
   Fs.write_file("mail", entry("good", 1, "a 1") + mails.map(text => in_mailbox(text)).join(""))
-  tasks.isolated(limits: tasks.Limits { memory: 200_000_000 }, () => {
+  tasks.isolated(limits: tasks.Limits { memory: megabytes * 1_000_000 }, () => {
     survey = survey_mailbox(Mailbox.open("mail"))
     expect survey.findings[0] is :snapshot(0)
     reports = survey.findings.filter_map(finding => {
@@ -72,10 +72,26 @@ test "no mail takes memory for its header over and over, whatever it has many of
   item = each(Item.all)
 
   // The second is for mails that each stay within any limit on one.
-  (mail_count, header_size, item_count) = each((1, 200_000, 3_000), (20, 100_000, 120))
+  (mail_count, header_size, item_count) = each((1, 200_000, 3_000), (20, 30_000, 100))
   text = mail_of_many(long_header(bulk, header_size), item, item_count)
-  (snapshots, _) = survey_in_limited_memory(List.filled(mail_count, text))
+  (snapshots, _) = survey_in_limited_memory(List.filled(mail_count, text), megabytes: 50)
   if mail_count > 1 and item is :snapshot | :uuencoded_snapshot {
     expect snapshots == mail_count * item_count
   }
+}
+
+test "a mail may reach the limit on uuencoded files, but not pass it" {
+  (header, most) = each(("{padding(999)}X: {"x".repeat(95)}\n\n", 200), ("\n", 100_000))
+  files = junk_file.repeat(most - 1) + uuencoded_snapshot
+  expect survey_in_limited_memory([header + files]) == (1, [])
+  expect survey_in_limited_memory([header + junk_file + files]) == (0, ["mail 2: {too_much}"])
+}
+
+test "a mail may reach the limit on snapshots, but not pass it" {
+  header = "{each("From", "Subject", "Date", "Message-ID")}: {"x".repeat(100_000)}\n"
+  file = attachment("7bit", "serial 2\nend of snapshot\n")
+  mails =
+    [200, 201].map(count => multipart("m", List.filled(count, file)).replace("Message-", "Old-"))
+  (snapshots, reports) = survey_in_limited_memory(mails.map(text => header + text))
+  expect snapshots == 200 and reports.size == 1 and reports[0].ends_with(too_much)
 }

@@ -123,7 +123,7 @@ pub fn run(
 
     name = store.file_name(writer.append(snapshot, arrival.id))
     report.totals.stored += 1
-    Console.line("stored serial {waiting.serial} as {name}: {arrival.origin}")
+    Console.line("stored serial {waiting.serial} as {name}: {arrival.origin.value}")
   }
 
   report_held(edit report, survey, plan)
@@ -147,7 +147,9 @@ fn report_skipped(edit report: Report, survey: Survey, plan: Plan) {
 
     match finding {
       :no_snapshot(origin) => Console.line("ignored {origin}: no snapshot is attached")
-      :malformed(origin, reason) => report.add(Trouble { kind: :refused, origin, reason })
+      :malformed(origin, reason) => {
+        report.add(Trouble { kind: :refused, origin: origin.value, reason })
+      }
       :unreadable(origin, reason) => {
         report.add(Trouble { kind: :refused, origin, reason, can_be_known: false })
       }
@@ -155,7 +157,7 @@ fn report_skipped(edit report: Report, survey: Survey, plan: Plan) {
         :queued | :held(_) => {}
         :duplicate => report.totals.duplicates += 1
         :refused(text, is_as_before) => {
-          origin = survey.arrivals[ticket].origin
+          origin = survey.arrivals[ticket].origin.value
           reason = system.unquoted_line(text)
           report.add(Trouble { kind: :refused, origin, reason, is_as_before })
         }
@@ -170,6 +172,6 @@ fn report_held(edit report: Report, survey: Survey, plan: Plan) {
 
     :held(text) = plan.verdicts[ticket] else continue
     reason = system.unquoted_line("{text}, sha256 {arrival.id.digest}")
-    report.add(Trouble { kind: :held, origin: arrival.origin, reason })
+    report.add(Trouble { kind: :held, origin: arrival.origin.value, reason })
   }
 }

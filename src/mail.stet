@@ -69,6 +69,40 @@ fn without_quotes_and_comments(field: [u8]) -> List<u8> {
 
 pub data UnreadableAttachments {}
 
+pub data TooManyFiles {}
+
+pub TooManyFiles is Shown {
+  fn text(self) -> LogLine { "it has too many files for the size of its header" }
+}
+
+// Some of a header is copied or hashed again for each file, so a small mail could take gigabytes.
+const max_repeated_bytes = 20_000_000
+
+// A uuencoded file takes some memory even under an empty header.
+const min_bytes_per_file = 200
+
+// The MIME library splits plain text at each uuencoded file, and copies its header for each piece.
+fn bytes_repeated_for_uuencode(part: mime.Part) -> i128 {
+  if part.is_multipart {
+    return part.parts.sum(inner => bytes_repeated_for_uuencode(inner))
+  }
+
+  if not part.body.contains("begin ") or part.headers.content_type() != "text/plain" { return 0 }
+
+  var files = 0
+  for line in part.body.split('\n') {
+    if line.starts_with("begin ") { files += 1 }
+  }
+
+  i128(files) * max(part.headers.raw.size, min_bytes_per_file)
+}
+
+// The headers in an Origin go into the key and the report of each of the mail's snapshots.
+fn bytes_repeated_for_snapshots(headers: mime.Headers, count: Size) -> i128 {
+  names = ["from", "subject", "date", "message-id"]
+  i128(count) * names.sum(name => headers.get(name)?.size else 0)
+}
+
 // Returns the decoded attachments that are meant as snapshots. It's only empty for a mail that's
 // safe to ignore. So it fails for a damaged mail, since the damage may be hiding a snapshot, and
 // for one that has no snapshot but another file, which may be one in a form that can't be read.
@@ -77,6 +111,7 @@ pub fn snapshot_files(message: [u8]) -> List<List<u8>> {
 
   // A badly wrapped header is common, so a stray line is only damage where it may hide a snapshot.
   if problems.first_where(problem => problem is not :stray_line) is some(problem) { fail problem }
+  if bytes_repeated_for_uuencode(root) > max_repeated_bytes { fail TooManyFiles {} }
 
   var files = List<List<u8>>()
   for attachment in root.attachments() {
@@ -97,6 +132,10 @@ pub fn snapshot_files(message: [u8]) -> List<List<u8>> {
 
   if files.is_empty() and not root.attachments().all(part => is_picture_or_signature(part)) {
     fail UnreadableAttachments {}
+  }
+
+  if bytes_repeated_for_snapshots(root.headers, files.size) > max_repeated_bytes {
+    fail TooManyFiles {}
   }
 
   files

@@ -68,7 +68,7 @@ pub data Plan {
 
 // Its sender is listed unless it was accepted, and if nothing was accepted, it wasn't held before.
 pub spec fn may_be_stored(arrival: Arrival, past: Past, policy: Policy) -> Bool {
-  is_listed = arrival.sender is some(address) and policy.senders.has(address)
+  is_listed = arrival.sender is some(address) and policy.senders.has(address.value)
   (policy.senders.size == 0 or is_listed or policy.accepted == arrival.id.digest)
     and if policy.accepted is none { not past.holds.has(arrival.key) }
 }
@@ -151,7 +151,7 @@ fn find_candidates(
 }
 
 fn passes_sender_rule(arrival: Arrival, policy: Policy) -> Bool {
-  policy.allows_sender(arrival.sender) or policy.is_waived_for(arrival.id)
+  policy.allows_sender(arrival.sender?.value) or policy.is_waived_for(arrival.id)
 }
 
 fn Plan.consider(edit self, arrival: Arrival, ticket: Size, policy: Policy) -> Verdict {

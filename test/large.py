@@ -155,6 +155,16 @@ def check_much_known_trouble(mail_count):
     assert run(*arguments) == b"0 stored, 1 duplicate, 0 refused, %d known\n" % mail_count
 
 
+def check_hostile_mail(repeats):
+    with open("hostile.mbox", "wb") as box:
+        box.write(SEPARATOR + b"From: ops@r\nContent-Disposition: attachment\n\n%s\n" % snapshot(1, ["a 1"]))
+        box.write(SEPARATOR + b"From: eve@x\n" + b"X-Pad: %092d\n" % 0 * 900 + b"\n")
+        box.write(b"begin 644 x\n#86)C\n`\nend\nt\n" * repeats)
+    result = subprocess.run([os.environ["PROGRAM"], "ingest", "hostile", "hostile.mbox"], capture_output=True)
+    assert result.returncode == 1 and result.stdout.endswith(b"1 stored, 0 duplicate, 1 refused\n")
+    assert result.stderr.startswith(b'refused mail 2 from "eve@x": it\'s damaged: '), result.stderr
+
+
 check_large_snapshots(int(os.environ.get("RECORDS", 200_000)))
 check_huge_mail()
 check_one_mail_with_many_snapshots(300)
@@ -162,3 +172,4 @@ check_long_history(int(os.environ.get("MAILS", 500)))
 check_large_deletion(int(os.environ.get("RECORDS", 200_000)))
 check_many_held(10_000)
 check_much_known_trouble(100_000)
+check_hostile_mail(200_000)
