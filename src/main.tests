@@ -1739,3 +1739,46 @@ test "an unreadable attachment is reported even if the known list has it" with s
       == CommandResult { exit_code: 1, stdout: "0 stored, 0 duplicate, 1 refused\n", stderr: line }
   })
 }
+
+// The second snapshot is too large for `ingest_without_room`, and deletes the first one's record.
+fn clashing_mail() -> List<Text> {
+  [entry("first", 1, "a 1"), entry("wrong", 2, wrong_records()), entry("good", 2, "a 2")]
+}
+
+fn wrong_records() -> Text { "b {"x".repeat(5_000)}" }
+
+// The lists of refused and held mail can be saved, but a large journal can't.
+fn ingest_without_room(options: Str = "") {
+  scenarios.main_host().edit_disk(disk => { disk.max_file_size = 2_000 })
+  result = run_command("ingest db mail{options}")
+  expect result.exit_code == 2 and reports_on(result, "good")
+  scenarios.main_host().edit_disk(disk => { disk.max_file_size = 1 << 30 })
+}
+
+test "a good snapshot is stored once the one that it clashed with is held or removed"
+    with scenarios {
+  is_removed = each(false, true)
+  with_tool(() => {
+    var entries = clashing_mail()
+    _ = ingest_mail(entries[..1])
+    write_file("mail", entries.join(""))
+    ingest_without_room()
+
+    if is_removed { _ = entries.remove(1) } else { write_file("db/policy", "max-delete 10%\n") }
+    expect ingest_mail(entries).stderr == ""
+    expect stored_snapshots() == [snapshot(1, "a 1"), snapshot(2, "a 2")]
+  })
+}
+
+test "a good snapshot is stored after a failure to accept the one that it clashed with"
+    with scenarios {
+  with_tool(() => {
+    write_file("db/policy", "max-delete 10%\n")
+    _ = ingest_mail(clashing_mail()[..2])
+    write_file("mail", clashing_mail().join(""))
+    ingest_without_room(" --accept {digest(2, wrong_records())}")
+
+    expect last_line(run_command("ingest db mail")) == "1 stored, 1 duplicate, 0 refused, 1 held"
+    expect stored_snapshots() == [snapshot(1, "a 1"), snapshot(2, "a 2")]
+  })
+}
