@@ -1782,3 +1782,66 @@ test "a good snapshot is stored after a failure to accept the one that it clashe
     expect stored_snapshots() == [snapshot(1, "a 1"), snapshot(2, "a 2")]
   })
 }
+
+// Each way to be refused, with the serial of the snapshot that's in the way. 10 is already stored.
+table Clash       | serial: Int   | in_the_way: Int {
+  older           | 9             | 10
+  same_as_stored  | 10            | 10
+  opposite_stored | 2_147_483_658 | 10
+  same_as_first   | 11            | 11
+  opposite_first  | 2_147_483_659 | 11
+  same_as_last    | 13            | 13
+  opposite_last   | 2_147_483_661 | 13
+  same_as_late    | 12            | 12
+}
+
+fn Clash.entry(self) -> Text { entry(@name, @serial, "x clash") }
+
+// Each clash comes just after the snapshot that's in its way.
+fn mail_with_clashes() -> List<Text> {
+  [10, 11, 13, 12].flat_map(serial => {
+    clashes = Clash.all.filter(clash => clash.in_the_way == serial)
+    [entry("m{serial}", serial, "x 1")].list() + clashes.map(clash => clash.entry())
+  })
+}
+
+fn line_about(result: CommandResult, name: Str) -> Text {
+  lines = "{result.stdout}{result.stderr}".lines().map(line => "{line}")
+  lines.first_where(line => line.contains("<{name}@")) else panic("it isn't mentioned")
+}
+
+test "whatever interrupts a run, its refusals last just if what was in their way is stored"
+    with scenarios {
+  set_time_limit(120s)
+  was_held = each(false, true)
+  with_tool(() => {
+    entries = mail_with_clashes()
+    _ = ingest_mail(entries[..1])
+    if was_held {
+      write_file("db/policy", "sender ops@r\n")
+      _ = ingest_mail(entries)
+      write_file("db/policy", "")
+    }
+
+    write_file("mail", entries.join(""))
+    option = if was_held { " --accept {digest(11, "x 1")}" } else { "" }
+    simulate(() => { _ = run_command("ingest db mail{option}") })
+
+    // This makes what's stored durable, and the policy keeps the next run from storing more.
+    _ = ingest_mail([])
+    so_far = stored_snapshots()
+    if not was_held { write_file("db/policy", "sender ops@r\n") }
+    result = ingest_mail(Clash.all.map(clash => clash.entry()))
+    for clash in Clash.all {
+      line = line_about(result, clash.name)
+      if not so_far.has(snapshot(clash.in_the_way, "x 1"))
+          or (was_held and clash.in_the_way == 10) {
+        expect line.starts_with("held ")
+      } else if so_far.size > 1 {
+        expect line.contains(": as before, ")
+      }
+    }
+
+    expect stored_snapshots() == so_far
+  })
+}
