@@ -23,6 +23,8 @@ None.
 12. `--new-only` makes no difference to which snapshots are stored, refused or held.
 13. No refusal or hold is left out until a `--new-only` run has really reported it, even after a crash.
 14. A run that exits with 2 or 3, or doesn't have `--new-only`, makes nothing known.
+15. No mail stays refused on account of a snapshot that was never stored. A refusal that rests on a
+    stored snapshot lasts, even after a crash.
 
 ## Other rules
 - Snapshots that one run finds together are put in order, and "already applied" means stored by an
@@ -47,7 +49,10 @@ None.
   refused and no longer held, and the held snapshots after it are still judged afresh.
 - A mail stays in STORE/held once it's stored. So if an `--accept` run is interrupted, what it hadn't
   stored is still held, and so is what it had if those journals are deleted. Accept the first of them.
-  What that run refused stays refused, even if it was for clashing with the accepted snapshot.
+- A held mail that an `--accept` run refuses on account of one of that run's own snapshots stays in
+  STORE/held too. So if that snapshot isn't stored, or the refusal's line is deleted, the mail is held
+  again and not judged afresh, for the sake of rule 11.
+- A hold lasts even if the snapshot that it was measured against was never stored.
 - For `--new-only`, a blank Message-ID or Date counts as missing, since it tells no mails apart.
 - Only earlier runs make trouble known. So copies of a mail that arrive together are each reported, and
   each copy that's later left out counts as one known report.
@@ -81,10 +86,11 @@ None.
   affect the snapshot that it prints, but not a file on the way that's missing or malformed. With
   `--serial` that includes the first lines of later files, so use `--journal` to get past those.
 - `ingest` checks the latest snapshot, the serial of each, and any stored one whose serial comes in a
-  new or held mail with what seem to be other records. If that one is damaged, it saves nothing and
-  exits with 3, though it may already have reported the mail as refused. `preview` checks the same
-  for its own snapshot.
+  new or held mail, or in a line of STORE/refused, with what seem to be other records. If that one is
+  damaged, it saves nothing and exits with 3, though it may already have reported the mail as refused.
+  `preview` checks the same for its own snapshot.
 - If the store's last journals are deleted, it just has a shorter history, and `ingest` makes them
-  again from the mail. A file that's missing before the last is damage.
+  again from the mail. Mail that the run that stored them refused on their account is judged afresh. A
+  file that's missing before the last is damage.
 - If standard output can't be written, `ingest` and `verify` exit with 101. A closed pipe ends any
   command with 141. What was stored stays stored.

@@ -94,13 +94,19 @@ pub fn run(
   var report = Report.new(folder, is_new_only)
   report_skipped(edit report, survey, plan)
 
-  // If a stored digest is damaged, that snapshot's own mail looks like another with its serial.
+  // If a stored digest is damaged, that snapshot's own mail looks like another with its serial, and
+  // a refusal that rests on it looks as if it had lapsed.
   unsettled = survey.arrivals.filter(arrival => not past.has_settled(arrival))
-  writer.check_history(Set.of(unsettled.map(arrival => arrival.id.serial)))
+  writer.check_history(
+    Set.of(unsettled.map(arrival => arrival.id.serial)).union(past.unstored_rivals)
+  )
 
   // These come before the snapshots, since a new one may make a refused one look newer, or bring a
   // held one within the limits.
-  if plan.refusals != past.refusals { ledgers.save(folder, :refused, plan.refusals) }
+  if plan.refusals != past.refusals or not past.unstored_rivals.is_empty() {
+    ledgers.save(folder, :refused, plan.refusals)
+  }
+
   holds = plan.holds_to_save(past)
   if holds != past.holds { ledgers.save(folder, :held, holds) }
 

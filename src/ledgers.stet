@@ -8,6 +8,7 @@ import io
 import sha256
 import system
 import ./mail { Origin }
+import ./serials
 import ./snapshots { Id }
 
 // Each is kept in the store's file of the same name.
@@ -21,6 +22,22 @@ pub type Reasons = Map<Text, Text>
 // that's sent again in a new mail gets a new key, so it's judged afresh.
 pub fn key(origin: Origin, id: Id) -> Text {
   codec.hex(sha256.sha256("{id.digest}\n{origin.message_id else ""}\n{origin.date else ""}"))
+}
+
+const rival_label = "; rests on serial "
+
+// A refusal is saved before the run's snapshots are, and the run may never store them. So if one of
+// those is in the way, the refusal names it as its rival.
+pub fn with_rival(reason: Str, rival: Id) -> Text {
+  "{reason}{rival_label}{rival.serial} sha256 {rival.digest}"
+}
+
+// The reason to report, and any rival. If that's garbled, there's none, so the refusal stands.
+pub fn split_refusal(text: Str) -> (Str, Id?) {
+  (reason, some(rest)) = text.cut_text(rival_label) else return (text, none)
+  (digits, some(digest)) = rest.cut_text(" sha256 ") else return (text, none)
+  serial = serials.parse(digits) else return (text, none)
+  if is_key(digest) { (reason, Id { serial, digest }) } else { (text, none) }
 }
 
 fn is_key(text: Str) -> Bool {

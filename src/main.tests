@@ -1845,3 +1845,37 @@ test "whatever interrupts a run, its refusals last just if what was in their way
     expect stored_snapshots() == so_far
   })
 }
+
+test "a refusal that has lapsed doesn't return when its rival is stored later" with scenarios {
+  with_tool(() => {
+    wrong = entry("wrong", 2, wrong_records())
+    opposite = entry("good", 2_147_483_650, "a 2")
+    write_file("mail", entry("first", 1, "a 1") + wrong + opposite)
+    ingest_without_room()
+
+    _ = ingest_mail([wrong, entry("next", 3, "a 3")])
+    expect ingest_mail([opposite]).exit_code == 0
+  })
+}
+
+test "an altered digest doesn't release a mail that was refused for that snapshot" with scenarios {
+  with_tool(() => {
+    bad = entry("bad", 2_147_483_658, "x 2")
+    _ = ingest_mail([entry("a", 10, "x 1"), bad, entry("c", 11, "x 3")])
+    tamper("base", "sha256 ", "sha256 0")
+    before = all_files()
+    expect ingest_mail([bad]) == damaged("base doesn't rebuild to match the original")
+    expect all_files() == before
+  })
+}
+
+test "a refusal goes by the rival on its own lap, and not a stored one with that serial"
+    with scenarios {
+  with_tool(() => {
+    _ = ingest_mail([entry("first", 2, "a 1")])
+    lap = [entry("b", 1_500_000_000, ""), entry("c", 3_000_000_000, "")]
+    write_file("mail", (lap + clashing_mail()[1..]).join(""))
+    ingest_without_room()
+    expect ingest_mail(clashing_mail()[2..]).exit_code == 0
+  })
+}

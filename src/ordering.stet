@@ -110,3 +110,12 @@ pub fn Queue.offer(edit self, arrival: Waiting) -> Refusal? {
   @waiting.insert(place, arrival)
   none
 }
+
+// The waiting snapshot that `offer` has just refused another for, or none if it was the stored one.
+pub fn Queue.rival(self, refusal: Refusal) -> Waiting? {
+  match refusal {
+    :older_than(_) => none
+    :ambiguous_with(_) => @waiting.last()
+    :same_as(serial) => @waiting.last_where(waiting => waiting.serial == serial)
+  }
+}

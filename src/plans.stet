@@ -9,16 +9,25 @@ import ./screening
 import ./serials { Serial }
 import ./snapshots { Id, Snapshot }
 
-// What earlier runs have left in the store.
-pub data Past { stored: Set<Id>, refusals: Reasons, holds: Reasons }
+// What earlier runs have left in the store. `refusals` leaves out those whose rivals aren't stored,
+// and `unstored_rivals` has the serials of those rivals.
+pub data Past { stored: Set<Id>, refusals: Reasons, unstored_rivals: Set<Serial>, holds: Reasons }
 
 pub fn Past.load(folder: Path, history: [Id]) -> Past {
-  Past {
-    stored: Set.of(history),
-    refusals: ledgers.load(folder, :refused),
-    holds: ledgers.load(folder, :held),
+  digests = Set.of(history.map(id => id.digest))
+  var refusals = Reasons(), unstored_rivals = Set<Serial>()
+  for key, text in ledgers.load(folder, :refused) {
+    if rival_in(text) is some(rival) and not digests.has(rival.digest) {
+      unstored_rivals.add(rival.serial)
+    } else {
+      refusals[key] = text
+    }
   }
+
+  Past { stored: Set.of(history), refusals, unstored_rivals, holds: ledgers.load(folder, :held) }
 }
+
+fn rival_in(refusal: Str) -> Id? { ledgers.split_refusal(refusal).1 }
 
 // Whether it has been stored or refused, so that there's nothing more to decide.
 pub fn Past.has_settled(self, arrival: Arrival) -> Bool {
@@ -104,7 +113,7 @@ pub fn Plan.new(
     holds,
   }
 
-  for ticket, arrival in arrivals {
+  for ticket in 0..arrivals.size {
     invariant plan.verdicts.size == ticket and plan.queue.stored == latest?.serial
     invariant if policy.accepted is none {
       every key, _ in past.holds { plan.holds.has(key) }
@@ -116,7 +125,7 @@ pub fn Plan.new(
         and may_be_stored(arrivals[waiting.ticket], past, policy)
     }
 
-    verdict = plan.consider(arrival, ticket, policy)
+    verdict = plan.consider(arrivals, ticket, policy)
     plan.verdicts.push(verdict)
   }
 
@@ -124,11 +133,12 @@ pub fn Plan.new(
 }
 
 // A mail that's about to be stored stays on the list, so that it's still held if the run stops
-// first. Once it's stored, it counts as a duplicate.
+// first. Once it's stored, it counts as a duplicate. One whose refusal has a rival stays too, since
+// that refusal only stands if the rival gets stored.
 pub fn Plan.holds_to_save(self, past: Past) -> Reasons {
   var holds = past.holds
   for key, reason in @holds { holds[key] = reason }
-  holds.retain((key, _) => not @refusals.has(key))
+  holds.retain((key, _) => not (@refusals.get(key) is some(text) and rival_in(text) is none))
   holds
 }
 
@@ -154,9 +164,13 @@ fn passes_sender_rule(arrival: Arrival, policy: Policy) -> Bool {
   policy.allows_sender(arrival.sender?.value) or policy.is_waived_for(arrival.id)
 }
 
-fn Plan.consider(edit self, arrival: Arrival, ticket: Size, policy: Policy) -> Verdict {
+fn Plan.consider(edit self, arrivals: [Arrival], ticket: Size, policy: Policy) -> Verdict {
+  arrival = arrivals[ticket]
   if @known.has(arrival.id) { return :duplicate }
-  if @refusals.get(arrival.key) is some(reason) { return :refused(reason, is_as_before: true) }
+  if @refusals.get(arrival.key) is some(text) {
+    return :refused(ledgers.split_refusal(text).0, is_as_before: true)
+  }
+
   if @holds.get(arrival.key) is some(reason) { return :held(reason) }
 
   serial = arrival.id.serial
@@ -168,7 +182,11 @@ fn Plan.consider(edit self, arrival: Arrival, ticket: Size, policy: Policy) -> V
 
   if @queue.offer(Waiting { serial, ticket }) is some(refusal) {
     reason = explain(serial, refusal)
-    @refusals[arrival.key] = reason
+    @refusals[arrival.key] = match @queue.rival(refusal) {
+      some(rival) => ledgers.with_rival(reason, arrivals[rival.ticket].id)
+      none => reason
+    }
+
     return :refused(reason, is_as_before: false)
   }
 
