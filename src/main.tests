@@ -1,5 +1,6 @@
 // These tests run the real main on a simulated machine.
 import codec
+import io
 import sim
 import server/scenarios {
   CommandResult, check_concurrent, power_loss, read_file, run_command, write_file,
@@ -1877,5 +1878,39 @@ test "a refusal goes by the rival on its own lap, and not a stored one with that
     write_file("mail", (lap + clashing_mail()[1..]).join(""))
     ingest_without_room()
     expect ingest_mail(clashing_mail()[2..]).exit_code == 0
+  })
+}
+
+fn files_in(folder: Path) -> List<(Text, Text)> {
+  io.list_names(folder).map(name => (name, io.read_text("{folder}/{name}")))
+}
+
+// Runs a command, and just before this file operation, moves db to db.old and fresh to db.
+fn run_while_replaced(command: Str, operation: Int) -> CommandResult? {
+  (result, replaced) = sim.pause_at_file_operation(
+    operation,
+    1m,
+    () => run_command(command),
+    _ => {
+      io.rename("db", "db.old")
+      io.rename("fresh", "db")
+    },
+  )
+
+  if replaced is none { none } else { result }
+}
+
+test "a run doesn't add its journal to a store that has replaced its own" with scenarios {
+  with_tool(() => {
+    _ = ingest_mail([entry("a", 1, "a 1"), entry("b", 2, "a 2")])
+    write_file("four", entry("d", 4, "a 4"))
+    _ = run_command("ingest fresh four")
+    fresh = files_in("fresh")
+
+    // This mail is long, so that the run is still reading it.
+    write_file("mail", entry("c", 3, "a {"x".repeat(1_000_000)}"))
+    expect run_while_replaced("ingest db mail", 60)?.exit_code == 0
+    expect files_in("db") == fresh and run_command("verify db").exit_code == 0
+    expect run_command("verify db.old").stdout.lines().size == 3
   })
 }
