@@ -1,5 +1,6 @@
 // The `ingest` command. It goes through the mailbox to decide what to store and in what order, and
 // then reads those snapshots again to store them.
+import io
 import system { Stdout }
 import ./arrivals { Finding, SecondReading, Survey, survey_mailbox }
 import ./ledgers
@@ -15,6 +16,29 @@ pub fn run(
   accepted: Text? = none,
   is_new_only: Bool = false,
 ) -> Totals {
+  // The store's path may come to lead to another folder. So a run opens it once, and reads and writes
+  // its files only through what it opened.
+  claim io.Folder.open_to_edit.calls.size <= 1
+  claim never uses files except [
+    Mailbox.open,
+    Mailbox.each_message,
+    Mailbox.message_at,
+    plans.require_store,
+    io.make_folders,
+    io.Folder.open_to_edit,
+    io.Folder.lock,
+    io.Folder.sync,
+    io.Folder.list_names,
+    io.Folder.open,
+    io.Folder.read,
+    io.Folder.read_text,
+    io.Folder.save,
+    io.Folder.save_new,
+    io.File.into_reader,
+    io.Reader.read_line,
+    io.Reader.read_all,
+  ]
+
   // A run that succeeds has saved a file for each snapshot that was put in order.
   claim if succeeds {
     any Plan.new(_, _, _, _, _) returned made {

@@ -11,10 +11,10 @@ import ./store
 claim never uses files except [
   files.read,
   io.make_folders,
-  io.lock,
-  io.sync,
-  io.save_new,
   io.Folder.open_to_edit,
+  io.Folder.lock,
+  io.Folder.sync,
+  io.Folder.save_new,
   io.Folder.save,
 ]
 
@@ -25,7 +25,7 @@ claim before io.Folder.save(_, name, _, _, _) {
     and every number: Int { name != store.file_name(number) }
 }
 
-claim never uses io.save_new except [store.Writer.append]
+claim never uses io.Folder.save_new except [store.Writer.append]
 
 // Turns registry snapshots that came by email into a base copy and journals.
 type Command =

@@ -1914,3 +1914,38 @@ test "a run doesn't add its journal to a store that has replaced its own" with s
     expect run_command("verify db.old").stdout.lines().size == 3
   })
 }
+
+test "whenever the store is replaced, a run reads and writes just one of the two" with scenarios {
+  set_time_limit(120s)
+  operation = each(1..=last_operation_of_troubled_run)
+  with_tool(() => {
+    // The two differ in every file, and each has a twin that's left in peace.
+    for (name, serial, policy) in [("db", 9, troubled_policy), ("fresh", 8, "max-jump 2000\n")] {
+      entries = [serial - 1, serial, 3000].map(n => entry("{name}{n}", n, "x {n}"))
+      write_file("mail", entries.join("") + entry("{name}-rival", serial, "") + cut_entry(name))
+      for folder in ["{name}", "{name}-twin"] {
+        write_file("{folder}/policy", policy)
+        _ = run_command("ingest {folder} mail --new-only")
+      }
+    }
+
+    old_files = files_in("db")
+    new_files = files_in("fresh")
+    write_file("mail", troubled_mail().join(""))
+    outcome = run_while_replaced("ingest db mail --new-only", operation)
+
+    // So none is left out.
+    if operation == last_operation_of_troubled_run { expect outcome is none }
+
+    result = outcome else return
+    if files_in("db") == new_files {
+      expect result == run_command("ingest db-twin mail --new-only")
+      expect files_in("db.old") == files_in("db-twin")
+    } else {
+      expect result == run_command("ingest fresh-twin mail --new-only")
+      expect files_in("db") == files_in("fresh-twin") and files_in("db.old") == old_files
+    }
+  })
+}
+
+const last_operation_of_troubled_run = 250
