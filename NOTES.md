@@ -25,6 +25,7 @@ None.
 14. A run that exits with 2 or 3, or doesn't have `--new-only`, makes nothing known.
 15. No mail stays refused on account of a snapshot that was never stored. A refusal that rests on a
     stored snapshot lasts, even after a crash.
+16. A run never writes to any store but the one that it read.
 
 ## Other rules
 - Snapshots that one run finds together are put in order, and "already applied" means stored by an
@@ -82,6 +83,8 @@ None.
 - Of a snapshot's bad lines, only the first is reported. A snapshot with a record that looks like a
   first or last line is refused even if the store already holds it, and isn't a duplicate.
 - If a mailbox has two different snapshots with one serial, the one that arrived first is stored.
+- The base copy or a journal may be a symbolic link, if it leads straight to a file below STORE, as
+  `archive/base` does. For any other link, a command that needs that file exits with 2.
 - Only `verify` checks the whole store. `rebuild` passes over a wrong record or digest that doesn't
   affect the snapshot that it prints, but not a file on the way that's missing or malformed. With
   `--serial` that includes the first lines of later files, so use `--journal` to get past those.

@@ -1,5 +1,6 @@
 // The `ingest` command. It goes through the mailbox to decide what to store and in what order, and
 // then reads those snapshots again to store them.
+import file_details
 import io
 import system { Stdout }
 import ./arrivals { Finding, SecondReading, Survey, survey_mailbox }
@@ -16,9 +17,10 @@ pub fn run(
   accepted: Text? = none,
   is_new_only: Bool = false,
 ) -> Totals {
-  // The store's path may come to lead to another folder. So a run opens it once, and reads and writes
-  // its files only through what it opened.
+  // The store's path may come to lead to another folder. So a run opens it once, and reads and
+  // writes its files only through what it opened.
   claim io.Folder.open_to_edit.calls.size <= 1
+  claim before io.Folder.open_to_edit(opened) { opened == folder }
   claim never uses files except [
     Mailbox.open,
     Mailbox.each_message,
@@ -34,6 +36,7 @@ pub fn run(
     io.Folder.read_text,
     io.Folder.save,
     io.Folder.save_new,
+    file_details.link_target_in,
     io.File.into_reader,
     io.Reader.read_line,
     io.Reader.read_all,
@@ -48,9 +51,8 @@ pub fn run(
 
   // Each is within the limits that were read from the store, unless it's the one that was accepted.
   claim before store.Writer.append(writer, snapshot, id) {
-    accepted == id.digest or any policies.load(from) returned policy {
-      from == folder
-        and if writer.latest is some(before) { policy.is_within_limits(before, snapshot) }
+    accepted == id.digest or any policies.load(_) returned policy {
+      if writer.latest is some(before) { policy.is_within_limits(before, snapshot) }
     }
   }
 
@@ -81,8 +83,8 @@ pub fn run(
   // Only a `--new-only` run leaves anything out, and it goes by the store's list.
   claim before Report.add(report, _) {
     if report.known is some(known) {
-      is_new_only and any ledgers.load(from, ledger) returned loaded {
-        from == folder and ledger is :known and identical(loaded, known)
+      is_new_only and any ledgers.load(_, ledger) returned loaded {
+        ledger is :known and identical(loaded, known)
       }
     }
   }
@@ -98,10 +100,8 @@ pub fn run(
   // Whatever it adds to the list has been printed, and no standard output has been lost.
   claim before ledgers.save(_, ledger, saved) {
     if ledger is :known {
-      last Stdout.flush returned :done and any ledgers.load(from, loaded) returned known {
-        from == folder
-          and loaded is :known
-          and every key, _ in saved { known.has(key) or reports.was_printed(key) }
+      last Stdout.flush returned :done and any ledgers.load(_, loaded) returned known {
+        loaded is :known and every key, _ in saved { known.has(key) or reports.was_printed(key) }
       }
     }
   }
@@ -111,11 +111,11 @@ pub fn run(
   mailbox = Mailbox.open(mailbox_path)
   if accepted is not none { plans.require_store(folder) }
   var writer = store.Writer.open(folder)
-  policy = Policy { ..policies.load(folder), accepted }
-  past = Past.load(folder, writer.history)
+  policy = Policy { ..policies.load(writer.folder), accepted }
+  past = Past.load(writer.folder, writer.history)
   survey = survey_mailbox(mailbox)
   plan = Plan.new(mailbox, survey.arrivals, writer.latest, past, policy)
-  var report = Report.new(folder, is_new_only)
+  var report = Report.new(writer.folder, is_new_only)
   report_skipped(edit report, survey, plan)
 
   // If a stored digest is damaged, that snapshot's own mail looks like another with its serial, and
@@ -128,11 +128,11 @@ pub fn run(
   // These come before the snapshots, since a new one may make a refused one look newer, or bring a
   // held one within the limits.
   if plan.refusals != past.refusals or not past.unstored_rivals.is_empty() {
-    ledgers.save(folder, :refused, plan.refusals)
+    ledgers.save(writer.folder, :refused, plan.refusals)
   }
 
   holds = plan.holds_to_save(past)
-  if holds != past.holds { ledgers.save(folder, :held, holds) }
+  if holds != past.holds { ledgers.save(writer.folder, :held, holds) }
 
   var second_reading =
     SecondReading.new(plan.queue.waiting.map(waiting => survey.arrivals[waiting.ticket]))
@@ -157,7 +157,7 @@ pub fn run(
   }
 
   report_held(edit report, survey, plan)
-  report.finish(folder)
+  report.finish(writer.folder)
   report.totals
 }
 

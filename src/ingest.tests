@@ -63,6 +63,7 @@ test "the mailbox is read no more often for having more snapshots in a mail" (la
   reads = Disk.read_at.calls.size + Disk.read_at_yielding.calls.size
   expect 0 < reads <= 2 * (2 + parts.size)
   for serial in 0..layout.size {
-    expect store.rebuild("db", serial).render() == snapshot(serial, "x {serial}")
+    expect store.rebuild(io.Folder.open_to_read("db"), serial).render()
+      == snapshot(serial, "x {serial}")
   }
 }

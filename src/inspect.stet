@@ -20,7 +20,7 @@ pub NotFound is Shown {
   }
 }
 
-fn find(folder: Path, target: Target) -> Int {
+fn find(folder: io.Folder, target: Target) -> Int {
   last = store.last_number(folder) else fail NotFound.any_snapshot
   match target {
     :latest => last
@@ -37,7 +37,7 @@ fn find(folder: Path, target: Target) -> Int {
   }
 }
 
-pub fn rebuild(folder: Path, target: Target) {
+pub fn rebuild(folder: io.Folder, target: Target) {
   // It prints nothing but the snapshot that was found, and only once that has matched its original.
   claim before io.with_stdout(_) { store.rebuild returned _ }
   claim if succeeds {
@@ -53,7 +53,7 @@ pub fn rebuild(folder: Path, target: Target) {
   io.with_stdout(add => add(text))
 }
 
-pub fn verify(folder: Path) {
+pub fn verify(folder: io.Folder) {
   claim before report_match(number, snapshot) { store.matches_original(folder, number, snapshot) }
 
   store.verify(folder, find(folder, :latest), (number, snapshot) => report_match(number, snapshot))

@@ -55,9 +55,8 @@ pub BadLine is Shown {
 
 // A line that can't be read may have been a refusal or a hold, or the file may be someone else's,
 // which `save` would overwrite. So this fails for one, and for a link.
-pub fn load(folder: Path, ledger: Ledger) -> Reasons {
-  store_folder = io.Folder.open_to_read(folder)
-  text = store_folder.read_text(ledger.name) catch io.Error { reason: :missing, .. } { "" }
+pub fn load(folder: io.Folder, ledger: Ledger) -> Reasons {
+  text = folder.read_text(ledger.name) catch io.Error { reason: :missing, .. } { "" }
   var reasons = Reasons()
   for index, line in text.lines() {
     if line.is_blank() { continue }
@@ -74,9 +73,9 @@ fn parse_line(line: Str) -> (Str, Str)? {
 }
 
 // The caller has to hold the store's lock from `load` until now.
-pub fn save(folder: Path, ledger: Ledger, reasons: Reasons) {
+pub fn save(folder: io.Folder, ledger: Ledger, reasons: Reasons) {
   text = reasons.map((mail_key, reason) => "{mail_key} {reason}\n").join("")
 
   // A Folder follows no link, so one that leads to the base copy or a journal can't harm it.
-  io.Folder.open_to_edit(folder).save(ledger.name, text)
+  folder.save(ledger.name, text)
 }

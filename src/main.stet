@@ -73,11 +73,11 @@ fn run(command: Command) -> u8 {
       0
     }
     :rebuild(folder, choice) => {
-      inspect.rebuild(folder.path(), choice.target())
+      inspect.rebuild(io.Folder.open_to_read(folder.path()), choice.target())
       0
     }
     :verify(folder) => {
-      inspect.verify(folder.path())
+      inspect.verify(io.Folder.open_to_read(folder.path()))
       0
     }
   }

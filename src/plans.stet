@@ -13,7 +13,7 @@ import ./snapshots { Id, Snapshot }
 // and `unstored_rivals` has the serials of those rivals.
 pub data Past { stored: Set<Id>, refusals: Reasons, unstored_rivals: Set<Serial>, holds: Reasons }
 
-pub fn Past.load(folder: Path, history: [Id]) -> Past {
+pub fn Past.load(folder: io.Folder, history: [Id]) -> Past {
   digests = Set.of(history.map(id => id.digest))
   var refusals = Reasons(), unstored_rivals = Set<Serial>()
   for key, text in ledgers.load(folder, :refused) {

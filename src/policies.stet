@@ -70,9 +70,8 @@ pub BadLine is Shown {
 }
 
 // A Folder follows no link, so one that leads nowhere isn't taken for having no policy.
-pub fn load(folder: Path) -> Policy {
-  store_folder = io.Folder.open_to_read(folder)
-  content = store_folder.read("policy") catch io.Error { reason: :missing, .. } { return Policy {} }
+pub fn load(folder: io.Folder) -> Policy {
+  content = folder.read("policy") catch io.Error { reason: :missing, .. } { return Policy {} }
 
   // A comment may be in any encoding.
   parse(content.utf8_lossy())

@@ -47,13 +47,13 @@ test "a limit can't be repeated, even with the same number" {
 test "only a comment may have bytes that aren't UTF-8" {
   io.make_folders("db")
   io.save("db/policy", concat(["# caf", [u8(0xe9)], "\nsender caf", [u8(0xe9)], "@r\n"]))
-  expect load("db") fails BadLine { number: 2 }
+  expect load(io.Folder.open_to_read("db")) fails BadLine { number: 2 }
 }
 
 test "a policy may be missing, but not unreadable" {
   io.make_folders("db")
-  expect load("db") == Policy {}
+  expect load(io.Folder.open_to_read("db")) == Policy {}
   io.save("db/policy", "max-jump 5\n")
   Fs.denied = ["db/policy"]
-  expect load("db") fails io.Error { reason: :denied, .. }
+  expect load(io.Folder.open_to_read("db")) fails io.Error { reason: :denied, .. }
 }

@@ -16,7 +16,13 @@ pub NotNewer is Shown {
 }
 
 pub fn run(folder: Path, mailbox_path: Path, digest: Str) {
-  claim never uses files except [files.read, io.make_folders, io.lock, io.sync]
+  claim never uses files except [
+    files.read,
+    io.make_folders,
+    io.Folder.open_to_edit,
+    io.Folder.lock,
+    io.Folder.sync,
+  ]
 
   // The store is unlocked before this is printed, so that a pager can't hold up `ingest`.
   text = body_to_store(folder, mailbox_path, digest)
@@ -29,7 +35,7 @@ fn body_to_store(folder: Path, mailbox_path: Path, digest: Str) -> Text {
 
   // This adds nothing, but has to see the journals and the holds as one run left them.
   writer = store.Writer.open(folder)
-  past = Past.load(folder, writer.history)
+  past = Past.load(writer.folder, writer.history)
   arrivals = survey_mailbox(mailbox).arrivals
   arrival = arrivals[past.find_held(arrivals, digest)]
 

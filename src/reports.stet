@@ -1,6 +1,7 @@
 // Tells the administrator of refused and held mail, and keeps a run's totals. With `--new-only`, it
 // leaves out the trouble that's known, which is what an earlier such run has reported.
 import codec
+import io
 import sha256
 import system { Stdout }
 import unix { Stderr }
@@ -96,7 +97,7 @@ pub spec fn Report.follows_from(self, earlier: Report) -> Bool {
 
 // The caller has to hold the store's lock until `finish`. A list that can't be read is only warned
 // of, since it mustn't stop snapshots from being stored.
-pub fn Report.new(folder: Path, is_new_only: Bool) -> Report {
+pub fn Report.new(folder: io.Folder, is_new_only: Bool) -> Report {
   claim result.totals == Totals {}
 
   if not is_new_only { return Report { known: none } }
@@ -139,13 +140,20 @@ pub fn Report.add(edit self, trouble: Trouble) {
 
 // Prints the totals, and then makes the new trouble known. This has to be the last thing that a run
 // does, and it can't fail, since a save that fails may still have replaced the list.
-pub fn Report.finish(self, folder: Path) {
+pub fn Report.finish(self, folder: io.Folder) {
   Console.line("{@totals}")
 
   var known = copy (@known else return)
   if @printed.is_empty() or Stdout.flush() is not :done { return }
 
-  for key, line in @printed { known[key] = line }
+  for key, line in @printed {
+    invariant every listed, _ in known {
+      (@known is some(before) and before.has(listed)) or @printed.has(listed)
+    }
+
+    known[key] = line
+  }
+
   ledgers.save(folder, :known, known) catch e {
     Log.line("journaler: this trouble may be reported again, since it can't be made known: {e}")
   }

@@ -3,6 +3,9 @@
 //
 // Each file is written once, whole, and after the one before it. So a run that stops anywhere
 // leaves a shorter history, and never a broken one.
+//
+// Files are reached through the open folder, since its path may come to lead to another store.
+import file_details
 import io
 import ./journals { Journal }
 import ./serials { Serial, is_newer }
@@ -27,8 +30,6 @@ pub fn file_name(number: Int) -> Text {
   if number == 0 { "base" } else { "journal-{number.zero_pad(6)}" }
 }
 
-fn file_path(folder: Path, number: Int) -> Path { "{folder}/{file_name(number)}" }
-
 fn number_of(name: Str) -> u32? {
   if name == "base" { return 0 }
   number = try u32.of(try (try name.strip_prefix("journal-")).parse_digits(10))
@@ -39,22 +40,30 @@ fn number_of(name: Str) -> u32? {
 pub proof fn names_read_back(number: u32) { claim number_of(file_name(number)) == number }
 
 // Goes by the highest number, so that a file that's missing below it is noticed and not replaced.
-pub fn last_number(folder: Path) -> Int? {
-  Int(try io.list_names(folder).filter_map(name => number_of(name)).max())
+pub fn last_number(folder: io.Folder) -> Int? {
+  Int(try folder.list_names().filter_map(name => number_of(name)).max())
+}
+
+// A Folder follows no link by itself, but a stored file may be a link to one below the folder.
+fn open_in(folder: io.Folder, name: Str) -> io.File {
+  folder.open(name) catch io.Error { reason: :link, .. } {
+    folder.open(file_details.link_target_in(folder, name).utf8_lossy().trim_prefix("./"))
+  }
 }
 
 // Returns a file's header, and a reader for the rest of it.
-fn open_file(folder: Path, number: Int) -> (Id, io.Reader) {
-  claim before io.reader(path) { path == file_path(folder, number) }
+fn open_file(folder: io.Folder, number: Int) -> (Id, io.Reader) {
+  claim before open_in(from, name) { identical(from, folder) and name == file_name(number) }
   claim io.Reader.read_line.calls.size <= 1
   claim if succeeds {
     any io.Reader.read_line(_, _) returned some(line) { parse_header(line) == result.0 }
   }
 
-  var reader = io.reader(file_path(folder, number)) catch io.Error { reason: :missing, .. } {
+  file = open_in(folder, file_name(number)) catch io.Error { reason: :missing, .. } {
     fail Damage { number, flaw: :missing }
   }
 
+  var reader = file.into_reader()
   line = reader.read_line() else fail Damage { number, flaw: :malformed }
   original = parse_header(line) else fail Damage { number, flaw: :malformed }
   (original, reader)
@@ -62,10 +71,10 @@ fn open_file(folder: Path, number: Int) -> (Id, io.Reader) {
 
 // Reads a file's header. Snapshots are looked up by that without being rebuilt, so this fails if
 // the next line has a different serial.
-pub fn original_id(folder: Path, number: Int) -> Id {
+pub fn original_id(folder: io.Folder, number: Int) -> Id {
   claim if succeeds {
     any open_file(from, asked) returned opened {
-      from == folder and asked == number and opened.0 == result
+      identical(from, folder) and asked == number and opened.0 == result
     }
   }
 
@@ -76,30 +85,30 @@ pub fn original_id(folder: Path, number: Int) -> Id {
   original
 }
 
-fn read_body(folder: Path, number: Int) -> List<u8> {
+fn read_body(folder: io.Folder, number: Int) -> List<u8> {
   (_, reader) = open_file(folder, number)
   reader.read_all()
 }
 
-fn read_base(folder: Path) -> Snapshot {
+fn read_base(folder: io.Folder) -> Snapshot {
   body = read_body(folder, 0)
   snapshots.parse(body, :store) catch _ { fail Damage { number: 0, flaw: :malformed } }
 }
 
-fn read_journal(folder: Path, number: Int, before: Snapshot) -> Journal {
+fn read_journal(folder: io.Folder, number: Int, before: Snapshot) -> Journal {
   journal = journals.parse(read_body(folder, number)) else fail Damage { number, flaw: :malformed }
   if journal.from != before.serial { fail Damage { number, flaw: :misplaced } }
   journal
 }
 
 // Whether this snapshot has the serial and the SHA-256 that were read from this file's header.
-pub spec fn matches_original(folder: Path, number: Int, rebuilt: Snapshot) -> Bool {
+pub spec fn matches_original(folder: io.Folder, number: Int, rebuilt: Snapshot) -> Bool {
   any original_id(from, asked) returned original {
-    from == folder and asked == number and original.identifies(rebuilt)
+    identical(from, folder) and asked == number and original.identifies(rebuilt)
   }
 }
 
-fn check(folder: Path, number: Int, rebuilt: Snapshot) {
+fn check(folder: io.Folder, number: Int, rebuilt: Snapshot) {
   claim if succeeds { matches_original(folder, number, rebuilt) }
 
   if rebuilt.id() != original_id(folder, number) { fail Damage { number, flaw: :mismatched } }
@@ -107,7 +116,7 @@ fn check(folder: Path, number: Int, rebuilt: Snapshot) {
 
 // Fails unless the result matches the original, and so do the earlier snapshots whose numbers are
 // in `also`. Other damage on the way is passed over, so that as much as possible can be recovered.
-pub fn rebuild(folder: Path, last: Int, also: Set<Int> = Set()) -> Snapshot {
+pub fn rebuild(folder: io.Folder, last: Int, also: Set<Int> = Set()) -> Snapshot {
   claim if succeeds { matches_original(folder, last, result) }
 
   var snapshot = read_base(folder)
@@ -122,7 +131,7 @@ pub fn rebuild(folder: Path, last: Int, also: Set<Int> = Set()) -> Snapshot {
 
 // Rebuilds every snapshot up to number `last`, and fails at the first that doesn't match its
 // original, or whose journal doesn't fit. `on_match` hears of the ones before that.
-pub fn verify(folder: Path, last: Int, on_match: fn(Int, Snapshot)) {
+pub fn verify(folder: io.Folder, last: Int, on_match: fn(Int, Snapshot)) {
   var snapshot = read_base(folder)
   for number in 0..=last {
     if number > 0 {
@@ -138,7 +147,7 @@ pub fn verify(folder: Path, last: Int, on_match: fn(Int, Snapshot)) {
 
 // A store that's open for adding to. It keeps other runs out until it's dropped.
 pub type Writer {
-  folder: Path,
+  pub readonly folder: io.Folder,
   lock: io.Lock,
   pub readonly history: List<Id>,
   pub readonly latest: Snapshot?,
@@ -147,25 +156,26 @@ pub type Writer {
   claim (@latest is none) == @history.is_empty()
 
 // Creates the folder if it's missing.
-pub fn Writer.open(take folder: Path) -> Writer {
+pub fn Writer.open(path: Path) -> Writer {
+  claim before io.Folder.open_to_edit(opened) { opened == path }
+
   // The next journal starts from the last stored snapshot, which has matched its original.
   claim if succeeds {
     any last_number(from) returned last {
-      from == old folder
-        and result.folder == old folder
-        and result.history.size == (last else -1) + 1
+      identical(from, result.folder) and result.history.size == (last else -1) + 1
     }
   }
 
   claim if succeeds and result.latest is some(latest) {
-    matches_original(old folder, result.history.size - 1, latest)
+    matches_original(result.folder, result.history.size - 1, latest)
   }
 
-  io.make_folders(folder)
-  lock = io.lock("{folder}/")
+  io.make_folders(path)
+  folder = io.Folder.open_to_edit(path)
+  lock = folder.lock()
 
   // A run that was killed may have left a file that isn't durable yet, and this one relies on it.
-  io.sync(folder)
+  folder.sync()
 
   last = last_number(folder) else return Writer { folder, lock, history: [], latest: none }
   latest = rebuild(folder, last)
@@ -196,15 +206,17 @@ pub fn Writer.append(edit self, take snapshot: Snapshot, take id: Id) -> Int {
   }
 
   // It saves one file, under the next name, and that file reads back as this snapshot.
-  claim before io.save_new(path, content, _) {
-    path == file_path(old @folder, old @history.size) and stores(content, old @latest, old snapshot)
+  claim before io.Folder.save_new(folder, name, content, _, _) {
+    identical(folder, old @folder)
+      and name == file_name(old @history.size)
+      and stores(content, old @latest, old snapshot)
   }
 
-  claim if succeeds { io.save_new returned _ }
-  claim io.save_new.calls.size <= 1
+  claim if succeeds { io.Folder.save_new returned _ }
+  claim io.Folder.save_new.calls.size <= 1
 
   number = @history.size
-  io.save_new(file_path(@folder, number), file_text(@latest, snapshot, id))
+  @folder.save_new(file_name(number), file_text(@latest, snapshot, id))
   @history.push(id)
   @latest = snapshot
   number

@@ -11,6 +11,8 @@ fn originals() -> List<Snapshot> {
   [snapshot(4_294_967_295, "a 1;b 2"), snapshot(0, "a 1;b 3;c 4"), snapshot(7, "c 4")]
 }
 
+fn db() -> io.Folder { io.Folder.open_to_read("db") }
+
 fn fill_store() {
   for original in originals() {
     var writer = Writer.open("db")
@@ -25,7 +27,7 @@ fn tamper(name: Str, from: Str, to: Str) {
 test "every snapshot can be rebuilt" {
   fill_store()
   expect io.list_names("db") == ["base", "journal-000001", "journal-000002"]
-  for number, original in originals() { expect rebuild("db", number) == original }
+  for number, original in originals() { expect rebuild(db(), number) == original }
 
   writer = Writer.open("db")
   expect writer.history == originals().map(original => original.id())
@@ -35,14 +37,14 @@ test "every snapshot can be rebuilt" {
 test "other files in the folder are ignored" {
   fill_store()
   for name in ["notes", "journal-9", "journal-000009.bak"] { io.save("db/{name}", "") }
-  expect last_number("db") == 2
+  expect last_number(db()) == 2
 }
 
 test "a changed record is noticed, and earlier snapshots can still be rebuilt" {
   fill_store()
   tamper("journal-000001", "add c 4", "add c 5")
-  expect rebuild("db", 0) == originals()[0]
-  expect rebuild("db", 1) fails Damage { number: 1, flaw: :mismatched }
+  expect rebuild(db(), 0) == originals()[0]
+  expect rebuild(db(), 1) fails Damage { number: 1, flaw: :mismatched }
   expect Writer.open("db") fails Damage { number: 2, flaw: :mismatched }
 }
 
@@ -61,7 +63,7 @@ test "each earlier snapshot that's in doubt is checked, and no other" {
 test "a file that can't be read isn't called missing" {
   fill_store()
   Fs.denied = ["db/journal-000001"]
-  expect rebuild("db", 2) fails io.Error { reason: :denied, .. }
+  expect rebuild(db(), 2) fails io.Error { reason: :denied, .. }
 }
 
 test "a missing file is noticed" {
@@ -74,7 +76,7 @@ test "a missing file is noticed" {
 test "a journal from another history is noticed" {
   fill_store()
   tamper("journal-000002", "journal 0 to", "journal 1 to")
-  expect rebuild("db", 2) fails Damage { number: 2, flaw: :misplaced }
+  expect rebuild(db(), 2) fails Damage { number: 2, flaw: :misplaced }
 }
 
 test "damage anywhere fails a rebuild or leaves it right" (file: u8, position: u8, new_byte: u8?) {
@@ -86,7 +88,20 @@ test "damage anywhere fails a rebuild or leaves it right" (file: u8, position: u
   io.save(path, content)
 
   for number, original in originals() {
-    rebuilt = rebuild("db", number) catch Damage(_) { continue }
+    rebuilt = rebuild(db(), number) catch Damage(_) { continue }
     expect rebuilt == original
   }
+}
+
+test "a stored file may be a link to one below the folder, but can't lead out of it" {
+  fill_store()
+  io.make_folders("db/archive")
+  io.rename("db/base", "db/archive/base")
+  file_details.make_symlink("archive/base", "db/base")
+  expect Writer.open("db").latest == originals()[2]
+
+  io.rename("db/archive/base", "outside")
+  io.remove("db/base")
+  file_details.make_symlink("../outside", "db/base")
+  expect rebuild(db(), 0) fails io.Error { .. }
 }
