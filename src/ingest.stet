@@ -197,6 +197,8 @@ fn report_skipped(edit report: Report, survey: Survey, plan: Plan) {
 }
 
 fn report_held(edit report: Report, survey: Survey, plan: Plan) {
+  claim report.totals.refused == old report.totals.refused
+
   for ticket, arrival in survey.arrivals {
     invariant report.follows_from(old report) and report.totals.refused == old report.totals.refused
 
