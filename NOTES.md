@@ -28,53 +28,28 @@ None.
 16. A run never writes to any store but the one that it read.
 
 ## Other rules
+
+### Order
 - Snapshots that one run finds together are put in order, and "already applied" means stored by an
   earlier run. So 5, 7, 6 in one run stores all three, but 6 is refused if an earlier run stored 7.
 - Large jumps count as they arrive, just as if each had a run of its own. So with 100 stored,
   2147483708 and then 50 are both stored, though 50 alone would be refused.
 - A stored serial that comes around again with the same records is a duplicate. So after 7,
   1500000000, 3000000000 and the same 7 again, the mirror stays at 3000000000, and refuses 1000000000.
-- A refused mail is recognized by its Message-ID, its Date and its snapshot. A mail with neither
-  header can't be told from a later one with the same snapshot.
-- If STORE/refused or STORE/held is a symbolic link, or has a line that's neither blank nor a key and
-  a reason, `ingest` and `preview` change nothing, and exit with 2.
-- `ingest` does the same if STORE/policy is a symbolic link, or can't be read. `preview` doesn't read it.
-- In the policy, any blanks may surround the words of a setting, but a comment's `#` has to be the
-  line's first character. A sender is one bare address, so `sender <ops@r>` is a wrong line.
-- A From header has more than one address if there's another after its first `<…>`, even with no comma.
-  What comes before the `<` is a display name, so `eve@x <ops@r>` is from ops@r.
-- Copies of one mail are judged as the first of them is, even if their From headers differ.
-- A snapshot from an unlisted sender is held, and not refused, even if its serial goes backwards.
-- The reason for deletions always says `records`, as in `deletes 1 of 1 records`.
-- `--accept` goes by the first held mail that has the snapshot. If the rules for serials refuse it, it's
-  refused and no longer held, and the held snapshots after it are still judged afresh.
-- A mail stays in STORE/held once it's stored. So if an `--accept` run is interrupted, what it hadn't
-  stored is still held, and so is what it had if those journals are deleted. Accept the first of them.
-- A held mail that an `--accept` run refuses on account of one of that run's own snapshots stays in
-  STORE/held too. So if that snapshot isn't stored, or the refusal's line is deleted, the mail is held
-  again and not judged afresh, for the sake of rule 11.
-- A hold lasts even if the snapshot that it was measured against was never stored.
-- For `--new-only`, a blank Message-ID or Date counts as missing, since it tells no mails apart.
-- Only earlier runs make trouble known. So copies of a mail that arrive together are each reported, and
-  each copy that's later left out counts as one known report.
-- What's known stays known, even if its mail leaves the mailbox, or has had another reason since.
-- A refusal that can't be written to standard error doesn't become known. If any standard output is
-  lost, nothing in that run does.
-- If STORE/known can't be read, is a symbolic link or has a line that's neither blank nor a key and a
-  reason, `--new-only` warns, reports everything and leaves that file alone. It also only warns if it
-  can't save the file. The exit code still goes by the counts, for the sake of rules 12 and 14.
+- If a mailbox has two different snapshots with one serial, the one that arrived first is stored.
+
+### Reading the mail
 - The mailbox has to be a file, and not a pipe, since it's read more than once. It's never changed,
   or locked. Mail may arrive during a run, but a run that finds the mailbox rewritten under it stops
   and exits with 2. Run it again, and disregard any mail that it reported as refused.
+- A mailbox's first message isn't counted or listed if it has an X-IMAP header and would otherwise
+  be ignored, since that's where a mail program keeps its own data.
 - An attachment is any part that has a file name, is marked as one, or isn't the mail's own plain or
   HTML text, so a calendar invitation is one. A multipart is judged by its parts alone.
 - Only its Content-Type makes an attachment a picture or a signature. The signatures are
   `application/pgp-signature`, `application/pkcs7-signature` and `application/x-pkcs7-signature`.
   A snapshot is read whatever its type.
-- A mail whose attachments have no snapshot is refused once in each run, however many there are,
-  and isn't put in STORE/refused.
-- A mailbox's first message isn't counted or listed if it has an X-IMAP header and would otherwise
-  be ignored, since that's where a mail program keeps its own data.
+- A mail whose attachments have no snapshot is refused once in each run, however many there are.
 - In mid-line, a whole separator is `From `, a one-word sender, and a date with a time and a year, in
   any form that the mailbox's own separators may have. No lower-case word or punctuation may follow.
   A header's name is any printable ASCII with no blank, so a line that begins `https:` has one.
@@ -82,7 +57,40 @@ None.
   be missed. Then the mail is refused as damaged.
 - Of a snapshot's bad lines, only the first is reported. A snapshot with a record that looks like a
   first or last line is refused even if the store already holds it, and isn't a duplicate.
-- If a mailbox has two different snapshots with one serial, the one that arrived first is stored.
+
+### Refusals and holds
+- A refused or held mail is recognized by its Message-ID, its Date and its snapshot. A mail with
+  neither header can't be told from a later one with the same snapshot. Copies of one mail are judged
+  as the first of them is, even if their From headers differ.
+- In the policy, any blanks may surround the words of a setting, but a comment's `#` has to be the
+  line's first character. A sender is one bare address, so `sender <ops@r>` is a wrong line.
+- A From header has more than one address if there's another after its first `<…>`, even with no comma.
+  What comes before the `<` is a display name, so `eve@x <ops@r>` is from ops@r.
+- A snapshot from an unlisted sender is held, and not refused, even if its serial goes backwards.
+- The reason for deletions always says `records`, as in `deletes 1 of 1 records`.
+- `--accept` goes by the first held mail that has the snapshot. If the rules for serials refuse it, it's
+  refused and no longer held, and the held snapshots after it are still judged afresh.
+- For the sake of rule 11, a mail stays in STORE/held until it's refused on account of a snapshot that
+  an earlier run stored. Being stored, or refused on account of an `--accept` run's own snapshot, only
+  hides its hold. So it's held again if that run is interrupted, or if its journal or its refusal's
+  line is deleted. Accept the first such mail. Unlike a refusal, a hold doesn't lapse if the snapshot
+  that it was measured against was never stored.
+
+### Known trouble
+- For `--new-only`, a blank Message-ID or Date counts as missing, since it tells no mails apart.
+- Only earlier runs make trouble known. So copies of a mail that arrive together are each reported, and
+  each copy that's later left out counts as one known report.
+- What's known stays known, even if its mail leaves the mailbox, or has had another reason since.
+- A refusal that can't be written to standard error doesn't become known. If any standard output is
+  lost, nothing in that run does.
+
+### The store
+- STORE/policy, STORE/refused, STORE/held and STORE/known can't be symbolic links, and each line of the
+  last three has to be blank, or a key and a reason. If one breaks that or can't be read, a command
+  that needs it changes nothing, and exits with 2. `ingest` needs the first three, and `preview` needs
+  STORE/refused and STORE/held. For STORE/known, `--new-only` only warns, reports everything and leaves
+  the file alone, and it only warns if it can't save it. The exit code still goes by the counts, for
+  the sake of rules 12 and 14.
 - The base copy or a journal may be a symbolic link, if it leads straight to a file below STORE, as
   `archive/base` does. For any other link, a command that needs that file exits with 2.
 - Only `verify` checks the whole store. `rebuild` passes over a wrong record or digest that doesn't
@@ -95,5 +103,9 @@ None.
 - If the store's last journals are deleted, it just has a shorter history, and `ingest` makes them
   again from the mail. Mail that the run that stored them refused on their account is judged afresh. A
   file that's missing before the last is damage.
-- If standard output can't be written, `ingest` and `verify` exit with 101. A closed pipe ends any
-  command with 141. What was stored stays stored.
+
+### Lost output
+- If standard output can't be written, `ingest` and `verify` exit with 101 in place of 0. Any other
+  exit code stands, so an `ingest` with refused or held mail exits with 1 or 4, and doesn't say that
+  its output was lost. `rebuild` and `preview` exit with 2. A closed pipe ends any command with 141.
+  What was stored stays stored.

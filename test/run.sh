@@ -93,6 +93,14 @@ expect_exit 1 ingest_new ''
 expect_text out '0 stored, 1 duplicate, 1 refused, 1 known'
 expect_exit 0 ingest_new ''
 
+# Lost output only gets its own exit code from a run that would have exited with 0.
+without_output() { "$PROGRAM" "$@" > /dev/full; }
+expect_exit 101 without_output ingest alerts troubled --new-only
+expect_exit 101 without_output verify alerts
+expect_exit 1 without_output ingest db inbox
+expect_exit 4 without_output ingest alerts troubled
+expect_exit 2 without_output rebuild alerts
+
 # Saving the list of known trouble doesn't write through a link either.
 ln -sf base alerts/known
 expect_exit 4 ingest_new ''
