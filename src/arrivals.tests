@@ -1,6 +1,6 @@
 import system { FakeDisk }
 import tasks
-import ./sample_mail { attachment, entry, in_mailbox, multipart }
+import ./helpers/sample_mail { attachment, entry, in_mailbox, multipart }
 
 with Fs, Disk, FileInfo, FileControl = FakeDisk.new()
 

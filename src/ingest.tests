@@ -1,7 +1,7 @@
 import io
 import system { FakeDisk }
 import ./arrivals { Arrival }
-import ./sample_mail { attachment, entry, in_mailbox, multipart, snapshot }
+import ./helpers/sample_mail { attachment, entry, in_mailbox, multipart, snapshot }
 import ./snapshots { Snapshot }
 
 with Fs, Disk, FileInfo, FileControl = FakeDisk.new()

@@ -1,10 +1,8 @@
-fn snapshot(serial: Serial, lines: Str) -> Snapshot {
-  snapshots.parse("serial {serial}\n{lines}\nend of snapshot\n", :store)
-}
+import ./helpers/stores { parsed_snapshot }
 
 fn sample() -> Journal {
-  before = snapshot(4_294_967_295, "kept 1\ngone 2\nchanged 3")
-  between(before, snapshot(3, "new 4\nchanged\t5\nkept 1")) else panic("3 is newer")
+  before = parsed_snapshot(4_294_967_295, "kept 1;gone 2;changed 3")
+  between(before, parsed_snapshot(3, "new 4;changed\t5;kept 1")) else panic("3 is newer")
 }
 
 test "a journal holds only what was added, changed or deleted" {
@@ -16,7 +14,8 @@ test "a journal holds only what was added, changed or deleted" {
 }
 
 test "there's no journal to a serial that isn't newer" {
-  expect between(snapshot(10, "a 1"), snapshot(each(9, 10, 2_147_483_658), "a 2")) is none
+  expect between(parsed_snapshot(10, "a 1"), parsed_snapshot(each(9, 10, 2_147_483_658), "a 2"))
+    is none
 }
 
 test "a journal has a line for each edit, in order of key" {
@@ -40,9 +39,10 @@ test "a malformed journal isn't read" {
 // Few keys, so that both snapshots often have the same one. Each resembles a line of the format.
 type Key = end | add | delete | journal
 
+// Unlike `parsed_snapshot`, this allows any record that a store may have, even with a semicolon.
 fn generated(serial: Serial, records: [(Key, Text)]) -> Snapshot {
   lines = Map.of(records, ((key, rest)) => (key, "{key.name}{rest}"))
-  snapshot(serial, lines.values().join("\n"))
+  snapshots.parse("serial {serial}\n{lines.values().join("\n")}\nend of snapshot\n", :store)
 }
 
 test "a journal's text reproduces the next snapshot" (
@@ -57,14 +57,14 @@ test "a journal's text reproduces the next snapshot" (
 }
 
 test "a record that looks like the journal's last line is still a record" {
-  before = snapshot(1, "")
-  after = snapshot(2, "end of journal")
+  before = parsed_snapshot(1, "")
+  after = parsed_snapshot(2, "end of journal")
   written = between(before, after) else panic("2 is newer")
   expect parse(written.render()) == written
 }
 
 test "a key that looks blank can be deleted, but can't be a whole record" {
-  written = between(snapshot(1, "\u{a0} 1"), snapshot(2, "")) else panic("2 is newer")
+  written = between(parsed_snapshot(1, "\u{a0} 1"), parsed_snapshot(2, "")) else panic("2 is newer")
   expect written.edits.size == 1 and parse(written.render()) == written
   expect parse("journal 1 to 2\n{each("add", "change")} \u{a0}\nend of journal\n") is none
 }

@@ -1,5 +1,5 @@
 import codec
-import ./sample_mail { attachment, message, multipart, snapshot }
+import ./helpers/sample_mail { attachment, message, multipart, snapshot }
 
 fn found(text: Str) -> List<Text> { snapshot_files(text).map(file => file.utf8_lossy()) }
 

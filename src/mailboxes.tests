@@ -1,6 +1,6 @@
 import system { FakeDisk }
 import ./arrivals { Finding, survey_mailbox }
-import ./sample_mail { attachment, entry, in_mailbox, message, multipart, snapshot }
+import ./helpers/sample_mail { attachment, entry, in_mailbox, message, multipart, snapshot }
 
 with Fs, Disk, FileInfo, FileControl = FakeDisk.new()
 

@@ -5,32 +5,27 @@ import sim
 import server/scenarios {
   CommandResult, check_concurrent, power_loss, read_file, run_command, write_file,
 }
+import ./helpers/commands {
+  accept, ingest_mail, ingest_new, last_line, preview_of, reports_on, with_tool,
+}
+import ./helpers/expected {
+  bad_encoding, contains_another, cut_short, damaged, failed, held, ignored, named, named_from,
+  no_snapshot, not_held, printed, refused, reused, start_or_end, stored, unlisted,
+}
+import ./helpers/sample_mail {
+  attachment, cut_entry, deleting_mail, digest, entry, entry_from, in_mailbox, message, multipart,
+  snapshot, troubled_mail, troubled_policy, typed_attachment,
+}
+import ./helpers/stores { all_files, stored_files, stored_snapshots, tamper }
 import ./known_model { Memory }
-import ./policy_model { Mail, Model, Settings }
-import ./sample_mail {
-  attachment, digest, entry, entry_from, in_mailbox, message, multipart, snapshot, typed_attachment,
-}
-
-fn with_tool(scene: fn()) { scenarios.run(main, autostart: false, scene) }
-
-fn ingest_mail(entries: [Text]) -> CommandResult {
-  write_file("mail", entries.join(""))
-  run_command("ingest db mail")
-}
-
-// How a report names the mail that `entry` made with this name.
-fn named(number: Int, name: Str) -> Text { "mail {number} id \"<{name}@registry.example>\"" }
-
-fn stored_files() -> List<Text?> {
-  List.filled_by(9, number => read_file("db/{store.file_name(number)}"))
-}
+import ./policy_model { Eighth, Mail, Model, Settings }
 
 test "snapshots become a base copy and journals, in serial order across the wrap" with scenarios {
   with_tool(() => {
     expect ingest_mail([entry("b", 2, "x 1;y 3;z 4"), entry("a", 4_294_967_295, "w 0;x 1;y 2")])
       == CommandResult {
-        stdout: "stored serial 4294967295 as base: {named(2, "a")}\n"
-          + "stored serial 2 as journal-000001: {named(1, "b")}\n"
+        stdout: stored(4_294_967_295, 0, named(2, "a"))
+          + stored(2, 1, named(1, "b"))
           + "2 stored, 0 duplicate, 0 refused\n",
       }
 
@@ -65,7 +60,7 @@ test "a refused snapshot names its mail, and changes no stored snapshot" (bad: B
     expect ingest_mail([entry("bad", bad.serial, "x 3")]) == CommandResult {
       exit_code: 1,
       stdout: "0 stored, 0 duplicate, 1 refused\n",
-      stderr: "refused {named(1, "bad")}: serial {bad.serial} {bad.reason}\n",
+      stderr: refused(named(1, "bad"), "serial {bad.serial} {bad.reason}"),
     }
 
     expect stored_files() == before
@@ -82,19 +77,13 @@ test "bad mail doesn't hold up the rest" with scenarios {
     ])
     expect result == CommandResult {
       exit_code: 1,
-      stdout: "ignored mail 1 subject hello: no snapshot is attached\n"
-        + "stored serial 1 as base: {named(4, "two")}\n"
-        + "stored serial 2 as journal-000001: {named(4, "two")}\n"
+      stdout: ignored("mail 1 subject hello")
+        + stored(1, 0, named(4, "two"))
+        + stored(2, 1, named(4, "two"))
         + "2 stored, 0 duplicate, 2 refused\n",
-      stderr: "refused {named(2, "short")}: its snapshot is malformed: it stops before \"end of snapshot\"\n"
-        + "refused {named(3, "garbled")}: it's damaged: "
-        + "\"a part's Base64, quoted-printable or uuencode is damaged\"\n",
+      stderr: refused(named(2, "short"), cut_short) + refused(named(3, "garbled"), bad_encoding),
     }
   })
-}
-
-fn refused_for_attachments(number: Int, name: Str) -> Text {
-  "refused {named(number, name)}: none of its attachments is a snapshot\n"
 }
 
 test "a gzipped snapshot is refused on each run, and holds up nothing" with scenarios {
@@ -105,10 +94,10 @@ test "a gzipped snapshot is refused on each run, and holds up nothing" with scen
     first = ingest_mail(entries)
     expect first == CommandResult {
       exit_code: 1,
-      stdout: "stored serial 1 as base: {named(1, "a")}\n"
-        + "stored serial 3 as journal-000001: {named(3, "c")}\n"
+      stdout: stored(1, 0, named(1, "a"))
+        + stored(3, 1, named(3, "c"))
         + "2 stored, 0 duplicate, 1 refused\n",
-      stderr: refused_for_attachments(2, "gz"),
+      stderr: refused(named(2, "gz"), no_snapshot),
     }
 
     expect read_file("db/refused") is none
@@ -136,7 +125,7 @@ test "a mail with attachments but no snapshot is refused once" with scenarios {
     expect ingest_mail(mails.map(text => in_mailbox(text))) == CommandResult {
       exit_code: 1,
       stdout: "0 stored, 0 duplicate, 5 refused\n",
-      stderr: List.filled_by(5, at => refused_for_attachments(at + 1, names[at])).join(""),
+      stderr: List.filled_by(5, at => refused(named(at + 1, names[at]), no_snapshot)).join(""),
     }
   })
 }
@@ -152,17 +141,12 @@ test "pictures, signatures and the files beside a snapshot aren't refused" with 
       multipart("good", [document, attachment("7bit", snapshot(1, "a 1")), picture]),
     ]
     expect ingest_mail(mails.map(text => in_mailbox(text))) == CommandResult {
-      stdout: "ignored {named(1, "news")}: no snapshot is attached\n"
-        + "ignored mail 2 subject hello: no snapshot is attached\n"
-        + "stored serial 1 as base: {named(3, "good")}\n"
+      stdout: ignored(named(1, "news"))
+        + ignored("mail 2 subject hello")
+        + stored(1, 0, named(3, "good"))
         + "1 stored, 0 duplicate, 0 refused\n",
     }
   })
-}
-
-fn refused_for_line(number: Int, name: Str, line_number: Int) -> Text {
-  "refused {named(number, name)}: its snapshot is malformed: "
-    + "line {line_number} looks like the start or the end of a snapshot\n"
 }
 
 test "a cut snapshot is refused, even with another appended" with scenarios {
@@ -170,8 +154,8 @@ test "a cut snapshot is refused, even with another appended" with scenarios {
     appended = in_mailbox(message("b", "serial 2\na 1\n{snapshot(3, "z 1")}"))
     expect ingest_mail([entry("a", 1, "a 1;b 1;c 1"), appended]) == CommandResult {
       exit_code: 1,
-      stdout: "stored serial 1 as base: {named(1, "a")}\n1 stored, 0 duplicate, 1 refused\n",
-      stderr: refused_for_line(2, "b", 3),
+      stdout: stored(1, 0, named(1, "a")) + "1 stored, 0 duplicate, 1 refused\n",
+      stderr: refused(named(2, "b"), start_or_end(3)),
     }
   })
 }
@@ -187,10 +171,10 @@ test "a record may resemble a first or last line, but not pass for one" with sce
     ])
     expect result == CommandResult {
       exit_code: 1,
-      stdout: "stored serial 7 as journal-000001: {named(3, "d")}\n"
-        + "stored serial 8 as journal-000002: {named(4, "e")}\n"
+      stdout: stored(7, 1, named(3, "d"))
+        + stored(8, 2, named(4, "e"))
         + "2 stored, 0 duplicate, 2 refused\n",
-      stderr: refused_for_line(1, "b", 3) + refused_for_line(2, "c", 2),
+      stderr: refused(named(1, "b"), start_or_end(3)) + refused(named(2, "c"), start_or_end(2)),
     }
 
     expect run_command("rebuild db") == printed(8, "end of life;serial 12 x")
@@ -221,8 +205,7 @@ test "a mailbox may be empty, but has to be an mbox file" with scenarios {
   with_tool(() => {
     expect ingest_mail([]) == CommandResult { stdout: "0 stored, 0 duplicate, 0 refused\n" }
     expect ingest_mail(["serial 1\n"]).exit_code == 2
-    expect run_command("ingest db nowhere")
-      == CommandResult { exit_code: 2, stderr: "journaler: \"nowhere\": no such file or folder\n" }
+    expect run_command("ingest db nowhere") == failed(2, "\"nowhere\": no such file or folder")
   })
 }
 
@@ -232,9 +215,8 @@ test "a body whose Content-Length ends at a separator is read as it's stored" wi
     records = ">From a;From ops@r Thu Jan  7 00:00:00 2027"
     file = snapshot(1, records)
     measured = in_mailbox("Content-Length: {file.size}\n{attachment("7bit", file)}")
-    expect ingest_mail([measured, entry("b", 1, records)]) == CommandResult {
-      stdout: "stored serial 1 as base: mail 1\n1 stored, 1 duplicate, 0 refused\n",
-    }
+    expect ingest_mail([measured, entry("b", 1, records)])
+      == CommandResult { stdout: stored(1, 0, "mail 1") + "1 stored, 1 duplicate, 0 refused\n" }
 
     expect run_command("rebuild db") == printed(1, records)
   })
@@ -243,9 +225,8 @@ test "a body whose Content-Length ends at a separator is read as it's stored" wi
 test "without a Content-Length, a quoted From line loses one >" with scenarios {
   with_tool(() => {
     quoted = in_mailbox(attachment("7bit", snapshot(1, ">From a;>>From b")))
-    expect ingest_mail([quoted, entry("b", 1, "From a;>From b")]) == CommandResult {
-      stdout: "stored serial 1 as base: mail 1\n1 stored, 1 duplicate, 0 refused\n",
-    }
+    expect ingest_mail([quoted, entry("b", 1, "From a;>From b")])
+      == CommandResult { stdout: stored(1, 0, "mail 1") + "1 stored, 1 duplicate, 0 refused\n" }
 
     expect run_command("rebuild db") == printed(1, ">From b;From a")
   })
@@ -255,7 +236,7 @@ test "the message in which a mail program keeps its own data isn't counted" with
   with_tool(() => {
     own_data = "Subject: DON'T DELETE THIS MESSAGE -- FOLDER INTERNAL DATA\nX-IMAP: 1 2\n\n"
     expect ingest_mail([in_mailbox(own_data), entry("a", 1, "x 1")]).stdout
-      == "stored serial 1 as base: {named(1, "a")}\n1 stored, 0 duplicate, 0 refused\n"
+      == stored(1, 0, named(1, "a")) + "1 stored, 0 duplicate, 0 refused\n"
   })
 }
 
@@ -376,7 +357,7 @@ test "a mail with no snapshot only passes if it has just pictures and signatures
       expect result == CommandResult {
         exit_code: 1,
         stdout: "0 stored, 0 duplicate, 1 refused\n",
-        stderr: refused_for_attachments(1, "m"),
+        stderr: refused(named(1, "m"), no_snapshot),
       }
 
       for _ in 0..2 { expect run_command("ingest db mail --new-only") == result }
@@ -390,22 +371,12 @@ test "a mail with no snapshot only passes if it has just pictures and signatures
 test "nothing is added to a damaged store" with scenarios {
   with_tool(() => {
     _ = ingest_mail([entry("a", 1, "x 1")])
-    write_file("db/base", (read_file("db/base") else "").replace("x 1", "x 9"))
-    expect ingest_mail([entry("b", 2, "x 2")]) == CommandResult {
-      exit_code: 3,
-      stderr: "journaler: the store is damaged: base doesn't rebuild to match the original\n",
-    }
+    tamper("base", "x 1", "x 9")
+    expect ingest_mail([entry("b", 2, "x 2")])
+      == damaged("base doesn't rebuild to match the original")
 
     expect read_file("db/journal-000001") is none
   })
-}
-
-fn printed(serial: Int, records: Str) -> CommandResult {
-  CommandResult { stdout: snapshot(serial, records) }
-}
-
-fn failed(exit_code: u8, reason: Str) -> CommandResult {
-  CommandResult { exit_code, stderr: "journaler: {reason}\n" }
 }
 
 test "any snapshot can be rebuilt, even if its serial has come around again" with scenarios {
@@ -443,7 +414,7 @@ test "verify finds damage that a later journal covers up" with scenarios {
   with_tool(() => {
     _ = ingest_mail([entry("a", 1, "x 1"), entry("b", 2, "x 2"), entry("c", 3, "x 3")])
     expect run_command("verify db").exit_code == 0
-    write_file("db/journal-000001", (read_file("db/journal-000001") else "").replace("x 2", "x 9"))
+    tamper("journal-000001", "x 2", "x 9")
 
     mismatched = damaged("journal-000001 doesn't rebuild to match the original")
     expect run_command("rebuild db --serial 2") == mismatched
@@ -452,14 +423,6 @@ test "verify finds damage that a later journal covers up" with scenarios {
       == CommandResult { ..mismatched, stdout: "base: serial 1, 1 record, matches the original\n" }
   })
 }
-
-fn tamper(name: Str, from: Str, to: Str) {
-  text = read_file("db/{name}") else panic("there's no such file")
-  expect text.contains(from)
-  write_file("db/{name}", text.replace(from, to))
-}
-
-fn damaged(reason: Str) -> CommandResult { failed(3, "the store is damaged: {reason}") }
 
 // Files that another follows.
 table Earlier | file: Str        | serial: Int {
@@ -577,8 +540,10 @@ test "refused mail stays refused when its serial comes to look newer" with scena
       == CommandResult {
         exit_code: 1,
         stdout: "0 stored, 1 duplicate, 1 refused\n",
-        stderr: "refused {named(1, "bad")}: as before, "
-          + "serial 2147483658 is ambiguous, being exactly 2^31 from 10\n",
+        stderr: refused(
+          named(1, "bad"),
+          "as before, serial 2147483658 is ambiguous, being exactly 2^31 from 10",
+        ),
       }
 
     expect run_command("rebuild db") == printed(11, "x 3")
@@ -609,7 +574,7 @@ test "a refused mail is recognized by its Message-ID, its Date and its snapshot"
 
     later = bad.replace(difference.from, difference.to)
     expect later != bad
-    expect ingest_mail([later]).stdout.lines().last()
+    expect last_line(ingest_mail([later]))
       == if difference.is_new {
         "1 stored, 0 duplicate, 0 refused"
       } else {
@@ -693,20 +658,6 @@ test "a mail that was still being delivered is stored by the next run" with scen
     expect ingest_mail([whole]).exit_code == 0
     expect run_command("rebuild db") == printed(1, "x 1")
   })
-}
-
-// Prints each stored snapshot, oldest first.
-fn stored_snapshots() -> List<Text> {
-  var found = List<Text>()
-  loop {
-    result = run_command("rebuild db --journal {found.size}")
-    if result.exit_code != 0 {
-      expect result.exit_code == 2
-      return found
-    }
-
-    found.push(result.stdout)
-  }
 }
 
 test "whatever interrupts a run, the next one finishes its work" with scenarios {
@@ -842,7 +793,6 @@ test "runs over a growing mailbox match a simple model" (steps: List<Step>) with
 
 // Serials all around the circle, so that they repeat, wrap, and are exactly half of it apart.
 data Delivery { eighth: Eighth, contents: Contents, is_followed_by_run: Bool }
-type Eighth = Int where 0 <= it <= 7
 type Deliveries = List<Delivery> where it.size <= 8
 
 test "a second run stores nothing, however the serials wrap" (deliveries: Deliveries)
@@ -886,19 +836,6 @@ test "a wrong line in the policy stops ingest, and no other command" with scenar
   })
 }
 
-// How a report names the mail that `entry_from` made.
-fn named_from(number: Int, from: Str, name: Str) -> Text {
-  "mail {number} from \"{from}\" id \"<{name}@registry.example>\""
-}
-
-fn held(mail: Str, serial: Int, records: Str, reason: Str) -> Text {
-  "held {mail}: serial {serial} {reason}, sha256 {digest(serial, records)}\n"
-}
-
-const unlisted = "has an unlisted sender"
-
-fn last_line(result: CommandResult) -> Text { result.stdout.lines().last() else "" }
-
 test "a snapshot is held unless its mail's one sender is listed" with scenarios {
   with_tool(() => {
     write_file("db/policy", "sender ops@r\nsender backup@r\n")
@@ -912,8 +849,8 @@ test "a snapshot is held unless its mail's one sender is listed" with scenarios 
     ])
     expect result == CommandResult {
       exit_code: 4,
-      stdout: "stored serial 1 as base: {named_from(1, "Registry <OPS@R>", "a")}\n"
-        + "stored serial 2 as journal-000001: {named_from(3, "backup@r", "c")}\n"
+      stdout: stored(1, 0, named_from(1, "Registry <OPS@R>", "a"))
+        + stored(2, 1, named_from(3, "backup@r", "c"))
         + held(named_from(2, `\x22ops@r\x22 <eve@x>`, "b"), 2, "a evil", unlisted)
         + held(named(4, "d"), 3, "a 3", unlisted)
         + held(named_from(5, "ops@r, eve@x", "e"), 4, "a 4", unlisted)
@@ -977,10 +914,6 @@ test "an altered digest doesn't get a stored mail held" with scenarios {
   })
 }
 
-fn stored(serial: Int, number: Int, mail: Str) -> Text {
-  "stored serial {serial} as {store.file_name(number)}: {mail}\n"
-}
-
 test "a jump over the limit is held, and stays held when it's no longer one" with scenarios {
   with_tool(() => {
     write_file("db/policy", "# limits\n\nmax-jump 5\nmax-delete 50%\n")
@@ -1006,20 +939,9 @@ test "a jump over the limit is held, and stays held when it's no longer one" wit
       == CommandResult {
         exit_code: 4,
         stdout: "{stored(9, 3, named(6, "f"))}{holds}1 stored, 3 duplicate, 1 refused, 2 held\n",
-        stderr: "refused {named(7, "g")}: serial 7 is older than 8, which is already applied\n",
+        stderr: refused(named(7, "g"), "serial 7 is older than 8, which is already applied"),
       }
   })
-}
-
-// With a limit of 33%, the second and the last two of these are held.
-fn deleting_mail() -> List<Text> {
-  [
-    entry("a", 10, "a 1;b 1;c 1;d 1"),
-    entry("b", 11, ""),
-    entry("c", 11, "a 2;b 2;c 2"),
-    entry("d", 12, "a 2;b 3;e 1"),
-    entry("e", 13, "a 2;b 3;e 2"),
-  ]
 }
 
 test "a mass deletion is held, and a corrected snapshot with its serial is stored" with scenarios {
@@ -1072,18 +994,6 @@ test "a copy of a held mail isn't refused for the snapshot that corrected it" wi
   })
 }
 
-fn accept(serial: Int, records: Str) -> CommandResult {
-  run_command("ingest db mail --accept {digest(serial, records)}")
-}
-
-fn not_held() -> CommandResult {
-  failed(2, "that snapshot isn't held, or isn't in this mailbox")
-}
-
-fn all_files() -> List<Text?> {
-  stored_files() + [read_file("db/refused"), read_file("db/held")]
-}
-
 test "accepting a snapshot lets in those after it, and earlier ones stay held" with scenarios {
   with_tool(() => {
     write_file("db/policy", "max-delete 33%\n")
@@ -1132,7 +1042,7 @@ test "an accepted snapshot that goes backwards is refused, and no longer held" w
     expect accept(7, "x 2") == CommandResult {
       exit_code: 1,
       stdout: "0 stored, 2 duplicate, 1 refused\n",
-      stderr: "refused {named(1, "b")}: serial 7 is older than 9, which is already applied\n",
+      stderr: refused(named(1, "b"), "serial 7 is older than 9, which is already applied"),
     }
 
     expect stored_files() == before and read_file("db/held") == ""
@@ -1180,10 +1090,6 @@ test "asking for what isn't held changes nothing" with scenarios {
     expect run_command("preview other mail {hex}") == not_held()
     expect run_command("verify other") == failed(2, "\"other\": no such file or folder")
   })
-}
-
-fn preview_of(serial: Int, records: Str) -> CommandResult {
-  run_command("preview db mail {digest(serial, records)}")
 }
 
 test "preview prints the journal that accepting would store, and changes nothing" with scenarios {
@@ -1334,18 +1240,6 @@ test "holding, accepting and previewing at once act as if one ran after the othe
   })
 }
 
-fn ingest_new(entries: [Text]) -> CommandResult {
-  write_file("mail", entries.join(""))
-  run_command("ingest db mail --new-only")
-}
-
-fn cut_entry(name: Str) -> Text { in_mailbox(message(name, "serial 12\na 2\n")) }
-
-const cut_short = "its snapshot is malformed: it stops before \"end of snapshot\""
-const reused = "serial 10 has already been used for different records"
-
-fn refused(mail: Str, reason: Str) -> Text { "refused {mail}: {reason}\n" }
-
 test "--new-only reports each refusal and hold once, and a plain run reports them all"
     with scenarios {
   with_tool(() => {
@@ -1428,11 +1322,8 @@ test "all trouble but unreadable mail becomes known, and ignored mail is still l
     expect last_line(ingest_new(entries)) == "0 stored, 0 duplicate, 5 refused, 2 held"
     expect ingest_new(entries.reversed()) == CommandResult {
       exit_code: 1,
-      stdout: "ignored {named(8, "hello")}: no snapshot is attached\n"
-        + "0 stored, 0 duplicate, 2 refused, 5 known\n",
-      stderr: refused_for_attachments(6, "other")
-        + "refused {named(7, "garbled")}: it's damaged: "
-        + "\"a part's Base64, quoted-printable or uuencode is damaged\"\n",
+      stdout: ignored(named(8, "hello")) + "0 stored, 0 duplicate, 2 refused, 5 known\n",
+      stderr: refused(named(6, "other"), no_snapshot) + refused(named(7, "garbled"), bad_encoding),
     }
   })
 }
@@ -1485,23 +1376,6 @@ test "a hold is new if its digest is, and so is a held mail's refusal" with scen
       stderr: refused(named(1, "b"), reused),
     }
   })
-}
-
-// Under `troubled_policy`, two of these are stored, one is held and two are refused.
-fn troubled_mail() -> List<Text> {
-  [
-    entry("a", 10, "x 1"),
-    entry("far", 5000, "x 2"),
-    entry("rival", 10, "x 3"),
-    cut_entry("cut"),
-    entry("b", 11, "x 4"),
-  ]
-}
-
-const troubled_policy = "max-jump 1000\n"
-
-fn reports_on(result: CommandResult, name: Str) -> Bool {
-  "{result.stdout}{result.stderr}".contains("<{name}@registry.example>\": ")
 }
 
 test "whatever interrupts a --new-only run, no trouble goes unreported" with scenarios {
@@ -1661,8 +1535,6 @@ fn plain_mail(name: Str, serial: Int) -> Text {
   multipart(name, [attachment("7bit", snapshot(serial, "a 1"))]).replace("cut", "B{name}")
 }
 
-const contains_another = "it's damaged: it seems to contain another mail"
-
 fn refused_for_another(name: Str) -> CommandResult {
   CommandResult {
     exit_code: 1,
@@ -1731,7 +1603,7 @@ test "a mail with an unreadable attachment fails every --new-only run" with scen
 
 test "an unreadable attachment is reported even if the known list has it" with scenarios {
   with_tool(() => {
-    line = refused("mail 1 id \"<p@r>\"", "none of its attachments is a snapshot")
+    line = refused("mail 1 id \"<p@r>\"", no_snapshot)
     write_file(
       "db/known",
       "4df4657cecbc12d2eeb00d8d811a63b899bc597169434d5d1b504eb6f71aa703 {line}",

@@ -1,14 +1,14 @@
 import system { FakeDisk }
-import ./sample_mail
+import ./helpers/stores { parsed_snapshot, tamper }
 
 with Fs, Disk, FileInfo, FileControl = FakeDisk.new()
 
-fn snapshot(serial: Int, records: Str) -> Snapshot {
-  snapshots.parse(sample_mail.snapshot(serial, records))
-}
-
 fn originals() -> List<Snapshot> {
-  [snapshot(4_294_967_295, "a 1;b 2"), snapshot(0, "a 1;b 3;c 4"), snapshot(7, "c 4")]
+  [
+    parsed_snapshot(4_294_967_295, "a 1;b 2"),
+    parsed_snapshot(0, "a 1;b 3;c 4"),
+    parsed_snapshot(7, "c 4"),
+  ]
 }
 
 fn db() -> io.Folder { io.Folder.open_to_read("db") }
@@ -18,10 +18,6 @@ fn fill_store() {
     var writer = Writer.open("db")
     _ = writer.append(original, original.id())
   }
-}
-
-fn tamper(name: Str, from: Str, to: Str) {
-  io.save("db/{name}", io.read_text("db/{name}").replace(from, to))
 }
 
 test "every snapshot can be rebuilt" {

@@ -1,13 +1,9 @@
-import ./sample_mail
-
-fn snapshot(serial: Int, records: Str) -> Snapshot {
-  snapshots.parse(sample_mail.snapshot(serial, records))
-}
+import ./helpers/stores { parsed_snapshot }
 
 // The claims on what's saved are only as good as `stores`.
 test "a file with anything wrong doesn't count as storing a snapshot" {
-  latest: Snapshot? = each(none, some(snapshot(1, "x 1")))
-  next = snapshot(2, "x 2")
+  latest: Snapshot? = each(none, some(parsed_snapshot(1, "x 1")))
+  next = parsed_snapshot(2, "x 2")
   text = file_text(latest, next, next.id())
   expect stores(text, latest, next)
 
@@ -15,6 +11,6 @@ test "a file with anything wrong doesn't count as storing a snapshot" {
     expect not stores(text.replace(from, to), latest, next)
   }
 
-  expect not stores(text, snapshot(0, "x 1"), next)
-  expect not stores(text, snapshot(1, ""), next)
+  expect not stores(text, parsed_snapshot(0, "x 1"), next)
+  expect not stores(text, parsed_snapshot(1, ""), next)
 }

@@ -46,3 +46,30 @@ pub fn digest(serial: Int, records: Str) -> Text {
 pub fn in_mailbox(text: Str) -> Text {
   "From ops@registry.example Thu Jan  7 06:00:00 2027\n{text}\n"
 }
+
+// Its snapshot lacks the closing line.
+pub fn cut_entry(name: Str) -> Text { in_mailbox(message(name, "serial 12\na 2\n")) }
+
+// With a limit of 33%, the second and the last two of these are held.
+pub fn deleting_mail() -> List<Text> {
+  [
+    entry("a", 10, "a 1;b 1;c 1;d 1"),
+    entry("b", 11, ""),
+    entry("c", 11, "a 2;b 2;c 2"),
+    entry("d", 12, "a 2;b 3;e 1"),
+    entry("e", 13, "a 2;b 3;e 2"),
+  ]
+}
+
+// Under `troubled_policy`, two of these are stored, one is held and two are refused.
+pub fn troubled_mail() -> List<Text> {
+  [
+    entry("a", 10, "x 1"),
+    entry("far", 5000, "x 2"),
+    entry("rival", 10, "x 3"),
+    cut_entry("cut"),
+    entry("b", 11, "x 4"),
+  ]
+}
+
+pub const troubled_policy = "max-jump 1000\n"
