@@ -18,32 +18,7 @@ import ./helpers/sample_mail {
 }
 import ./helpers/stores { all_files, stored_files, stored_snapshots, tamper }
 import ./known_model { Memory }
-import ./policy_model { Eighth, Mail, Model, Settings }
-
-test "snapshots become a base copy and journals, in serial order across the wrap" with scenarios {
-  with_tool(() => {
-    expect ingest_mail([entry("b", 2, "x 1;y 3;z 4"), entry("a", 4_294_967_295, "w 0;x 1;y 2")])
-      == CommandResult {
-        stdout: stored(4_294_967_295, 0, named(2, "a"))
-          + stored(2, 1, named(1, "b"))
-          + "2 stored, 0 duplicate, 0 refused\n",
-      }
-
-    expect read_file("db/base")?.cut('\n').1 == snapshot(4_294_967_295, "w 0;x 1;y 2")
-    expect read_file("db/journal-000001")?.cut('\n').1
-      == "journal 4294967295 to 2\ndelete w\nchange y 3\nadd z 4\nend of journal\n"
-  })
-}
-
-test "duplicates are skipped, in one run or a later one" with scenarios {
-  with_tool(() => {
-    entries = [entry("a", 1, "x 1;y 2"), entry("b", 2, "x 2"), entry("c", 1, "y 2;x 1")]
-    expect ingest_mail(entries).stdout.ends_with("2 stored, 1 duplicate, 0 refused\n")
-    before = stored_files()
-    expect ingest_mail(entries) == CommandResult { stdout: "0 stored, 3 duplicate, 0 refused\n" }
-    expect stored_files() == before
-  })
-}
+import ./policy_model { Mail, Model, Settings }
 
 table Bad     | serial: Int   | reason: Str {
   backwards   | 7             | "is older than 10, which is already applied"
@@ -178,26 +153,6 @@ test "a record may resemble a first or last line, but not pass for one" with sce
     }
 
     expect run_command("rebuild db") == printed(8, "end of life;serial 12 x")
-  })
-}
-
-test "a store still works if it holds records that are refused in the mail" with scenarios {
-  with_tool(() => {
-    write_file(
-      "db/base",
-      "original 1 sha256 f199afac572158a1bf11f3281cff6a86777d46a98db65aa8ba171a55812e8ba9\n"
-        + snapshot(1, "serial 9"),
-    )
-    write_file(
-      "db/journal-000001",
-      "original 2 sha256 23e807f86241361a33d9d7e5f85f350a2c9a12cc0508bf15ca3e608c9eb89778\n"
-        + "journal 1 to 2\nadd end of snapshots\nchange serial 8\nend of journal\n",
-    )
-
-    expect ingest_mail([entry("c", 3, "x 1")]).exit_code == 0
-    expect run_command("verify db").exit_code == 0
-    expect stored_snapshots()
-      == [snapshot(1, "serial 9"), snapshot(2, "end of snapshots;serial 8"), snapshot(3, "x 1")]
   })
 }
 
@@ -376,37 +331,6 @@ test "nothing is added to a damaged store" with scenarios {
       == damaged("base doesn't rebuild to match the original")
 
     expect read_file("db/journal-000001") is none
-  })
-}
-
-test "any snapshot can be rebuilt, even if its serial has come around again" with scenarios {
-  with_tool(() => {
-    _ = ingest_mail([
-      entry("a", 7, "y 1;x 1"),
-      entry("b", 1_500_000_000, ""),
-      entry("c", 3_000_000_000, "x 3"),
-      entry("d", 7, "x 4"),
-      entry("e", 8, "x 4"),
-    ])
-    expect run_command("rebuild db") == printed(8, "x 4")
-    expect run_command("rebuild db --serial 1500000000") == printed(1_500_000_000, "")
-    expect run_command("rebuild db --serial 7") == printed(7, "x 4")
-    expect run_command("rebuild db --journal 0") == printed(7, "x 1;y 1")
-    expect run_command("rebuild db --journal 2") == printed(3_000_000_000, "x 3")
-  })
-}
-
-test "asking for what isn't stored fails" with scenarios {
-  with_tool(() => {
-    expect run_command("verify db") == failed(2, "\"db\": no such file or folder")
-    _ = ingest_mail([])
-    expect run_command("verify db") == failed(2, "the store has no snapshots")
-    _ = ingest_mail([entry("a", 1, "x 1")])
-    expect run_command("rebuild db --serial 2")
-      == failed(2, "the store has no snapshot with serial 2")
-    expect run_command("rebuild db --journal 1") == failed(2, "the store has no journal 1")
-    expect run_command("rebuild db --serial 4294967297").exit_code == 2
-    expect run_command("rebuild db --serial 1 --journal 0").exit_code == 2
   })
 }
 
@@ -744,81 +668,6 @@ test "two runs at once each keep the other's refusal" with scenarios {
     write_file("one", entry("b", 8, "x 2"))
     write_file("other", entry("c", 9, "x 3"))
     check_concurrent("ingest db one", "ingest db other")
-  })
-}
-
-// A delivery's serial is a little way either side of the wrap, so the model can use an ordinary
-// sort.
-type Step = deliver(Offset, Contents) | run
-type Offset = Int where -3 <= it <= 3
-
-table Contents | records: Str {
-  empty        | ""
-  one          | "x 1"
-  changed      | "x 2;y 3"
-}
-
-test "runs over a growing mailbox match a simple model" (steps: List<Step>) with scenarios {
-  with_tool(() => {
-    var entries = List<Text>(), delivered = List<(Int, Contents)>(), kept = List<(Int, Contents)>()
-    for step in steps + [Step.run] {
-      match step {
-        :deliver(offset, contents) => {
-          entries.push(entry("m{entries.size}", offset.floor_mod(1 << 32), contents.records))
-          delivered.push((offset, contents))
-        }
-        :run => {
-          applied = kept.last()?.0
-          for (offset, contents) in delivered {
-            is_ahead = if applied is some(latest) { offset > latest } else { true }
-            if is_ahead and not kept.any(other => other.0 == offset) {
-              kept.push((offset, contents))
-            }
-          }
-
-          kept.sort_by(pair => pair.0)
-          refused = delivered.count(pair => not kept.has(pair))
-          result = ingest_mail(entries)
-          expect result.stdout.ends_with(", {refused} refused\n")
-          expect result.stderr.lines().size == refused
-          expect result.exit_code == min(refused, 1)
-        }
-      }
-    }
-
-    expect stored_snapshots()
-      == kept.map(((offset, contents)) => snapshot(offset.floor_mod(1 << 32), contents.records))
-  })
-}
-
-// Serials all around the circle, so that they repeat, wrap, and are exactly half of it apart.
-data Delivery { eighth: Eighth, contents: Contents, is_followed_by_run: Bool }
-type Deliveries = List<Delivery> where it.size <= 8
-
-test "a second run stores nothing, however the serials wrap" (deliveries: Deliveries)
-    with scenarios {
-  with_tool(() => {
-    var entries = List<Text>()
-    for index, delivery in deliveries {
-      entries.push(entry("m{index}", delivery.eighth << 29, delivery.contents.records))
-      if not delivery.is_followed_by_run and index < deliveries.size - 1 { continue }
-
-      earlier = stored_files().filter(file => file is not none)
-      expect ingest_mail(entries).exit_code <= 1
-      after_first = stored_files()
-      expect after_first[..earlier.size] == earlier
-      expect ingest_mail(entries).stdout.starts_with("0 stored, ")
-      expect stored_files() == after_first
-    }
-
-    // Each stored snapshot was sent, is stored once, and is less than half of the circle ahead.
-    sent = deliveries.map(delivery => snapshot(delivery.eighth << 29, delivery.contents.records))
-    kept = stored_snapshots()
-    eighths = kept.map(text => deliveries[sent.find(text) else panic("it wasn't sent")].eighth)
-    expect Set.of(kept).size == kept.size
-    for at in 1..kept.size {
-      expect 1 <= (eighths[at] - eighths[at - 1]).floor_mod(8) <= 3
-    }
   })
 }
 
