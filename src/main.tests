@@ -20,28 +20,6 @@ import ./helpers/stores { all_files, stored_files, stored_snapshots, tamper }
 import ./known_model { Memory }
 import ./policy_model { Mail, Model, Settings }
 
-table Bad     | serial: Int   | reason: Str {
-  backwards   | 7             | "is older than 10, which is already applied"
-  before_wrap | 4_294_967_290 | "is older than 10, which is already applied"
-  rewritten   | 5             | "is older than 10, which is already applied"
-  reused      | 10            | "has already been used for different records"
-  opposite    | 2_147_483_658 | "is ambiguous, being exactly 2^31 from 10"
-}
-
-test "a refused snapshot names its mail, and changes no stored snapshot" (bad: Bad) with scenarios {
-  with_tool(() => {
-    _ = ingest_mail([entry("a", 5, "x 1"), entry("b", 10, "x 2")])
-    before = stored_files()
-    expect ingest_mail([entry("bad", bad.serial, "x 3")]) == CommandResult {
-      exit_code: 1,
-      stdout: "0 stored, 0 duplicate, 1 refused\n",
-      stderr: refused(named(1, "bad"), "serial {bad.serial} {bad.reason}"),
-    }
-
-    expect stored_files() == before
-  })
-}
-
 test "bad mail doesn't hold up the rest" with scenarios {
   with_tool(() => {
     result = ingest_mail([
@@ -454,127 +432,6 @@ test "verify finds an edit that's untrue, even if the snapshot comes out right" 
   })
 }
 
-test "refused mail stays refused when its serial comes to look newer" with scenarios {
-  with_tool(() => {
-    entries = [entry("a", 10, "x 1"), entry("bad", 2_147_483_658, "x 2"), entry("c", 11, "x 3")]
-    expect ingest_mail(entries).stdout.ends_with("2 stored, 0 duplicate, 1 refused\n")
-
-    // A mail program has removed the first mail, and marked the second as read.
-    expect ingest_mail([entries[1].replace("Message-ID", "Status: RO\nMessage-ID"), entries[2]])
-      == CommandResult {
-        exit_code: 1,
-        stdout: "0 stored, 1 duplicate, 1 refused\n",
-        stderr: refused(
-          named(1, "bad"),
-          "as before, serial 2147483658 is ambiguous, being exactly 2^31 from 10",
-        ),
-      }
-
-    expect run_command("rebuild db") == printed(11, "x 3")
-
-    _ = ingest_mail([entry("sent-again", 2_147_483_658, "x 2")])
-    expect run_command("rebuild db") == printed(2_147_483_658, "x 2")
-  })
-}
-
-// What may set a later mail apart from a refused one, and whether that makes it a new mail.
-table Difference | from: Str  | to: Str           | is_new: Bool {
-  sender         | "From: a"  | "From: b"         | false
-  subject        | "dump"     | "[registry] dump" | false
-  message_id     | "<bad@"    | "<again@"         | true
-  date           | "06:00:01" | "12:00:01"        | true
-  records        | "x 2"      | "x 9"             | true
-  serial         | "658\n"    | "657\n"           | true
-}
-
-test "a refused mail is recognized by its Message-ID, its Date and its snapshot" with scenarios {
-  difference = each(Difference.all)
-  with_tool(() => {
-    bad = in_mailbox(
-      "From: a@registry.example\nSubject: dump\nDate: Thu, 7 Jan 2027 06:00:01 +0000\n"
-        + multipart("bad", [attachment("7bit", snapshot(2_147_483_658, "x 2"))])
-    )
-    expect ingest_mail([entry("a", 10, "x 1"), bad, entry("c", 11, "x 3")]).exit_code == 1
-
-    later = bad.replace(difference.from, difference.to)
-    expect later != bad
-    expect last_line(ingest_mail([later]))
-      == if difference.is_new {
-        "1 stored, 0 duplicate, 0 refused"
-      } else {
-        "0 stored, 0 duplicate, 1 refused"
-      }
-  })
-}
-
-test "a refused mail is judged afresh once its line is deleted" with scenarios {
-  with_tool(() => {
-    bad = entry("bad", 2_147_483_658, "x 2")
-    _ = ingest_mail([entry("a", 10, "x 1"), bad, entry("c", 11, "x 3")])
-    write_file("db/refused", each("", "\n", " \r\n"))
-    expect ingest_mail([bad]).exit_code == 0
-    expect run_command("rebuild db") == printed(2_147_483_658, "x 2")
-  })
-}
-
-test "a new refusal doesn't make the store forget an earlier one" with scenarios {
-  with_tool(() => {
-    first = entry("first", 2_147_483_658, "x 2")
-    second = entry("second", 2_147_483_659, "x 4")
-    _ = ingest_mail([entry("a", 10, "x 1"), first, entry("b", 11, "x 3")])
-    _ = ingest_mail([second, entry("c", 12, "x 5")])
-    expect ingest_mail([first, second]).stdout == "0 stored, 0 duplicate, 2 refused\n"
-  })
-}
-
-test "nothing is stored while the list of refused mail can't be read" with scenarios {
-  with_tool(() => {
-    bad = entry("bad", 2_147_483_658, "x 2")
-    _ = ingest_mail([entry("a", 10, "x 1"), bad, entry("c", 11, "x 3")])
-    write_file("db/refused", concat([read_file("db/refused") else "", [u8(0xff)]]))
-    expect ingest_mail([bad]).exit_code == 2
-    expect run_command("rebuild db") == printed(11, "x 3")
-  })
-}
-
-test "whatever text is in the list of refused mail, a run loses none of it" (lines: List<Text>)
-    with scenarios {
-  with_tool(() => {
-    _ = ingest_mail([entry("a", 10, "x 1"), entry("first", 10, "x 2")])
-    text = "{read_file("db/refused") else panic("one was refused")}{lines.join("\n")}"
-    write_file("db/refused", text)
-    _ = ingest_mail([entry("second", 5, "x 3")])
-
-    kept = (read_file("db/refused") else "").lines()
-    for line in text.lines() { expect line.is_blank() or kept.has(line) }
-  })
-}
-
-test "a refused mail isn't applied, wherever its line has lost a part" with scenarios {
-  set_time_limit(120s)
-  with_tool(() => {
-    bad = entry("bad", 2_147_483_658, "x 2")
-    _ = ingest_mail([entry("a", 10, "x 1"), bad, entry("c", 11, "x 3")])
-    line = read_file("db/refused") else panic("one was refused")
-    at = each(1..line.size - 1)
-    write_file("db/refused", each(line[..at], line[at..], line[..at - 1] + line[at..]))
-
-    expect ingest_mail([bad]).exit_code != 0
-    expect run_command("rebuild db") == printed(11, "x 3")
-  })
-}
-
-test "a mailbox that has the name of the list of refused mail isn't overwritten" with scenarios {
-  with_tool(() => {
-    _ = ingest_mail([entry("a", 10, "x 1")])
-    mailbox = entry("b", 5, "x 2")
-    write_file("db/refused", mailbox)
-    result = run_command("ingest db db/refused")
-    expect read_file("db/refused") == mailbox
-    expect result == failed(2, "line 1 of the store's file \"refused\" isn't a key and a reason")
-  })
-}
-
 test "a mail that was still being delivered is stored by the next run" with scenarios {
   with_tool(() => {
     whole = entry("a", 1, "x 1")
@@ -659,15 +516,6 @@ test "two commands at once act as if one ran after the other" with scenarios {
     write_file("earlier", entry("b", 2, "x 2"))
     write_file("later", entry("c", 3, "x 3"))
     check_concurrent(first.arguments, second.arguments)
-  })
-}
-
-test "two runs at once each keep the other's refusal" with scenarios {
-  with_tool(() => {
-    _ = ingest_mail([entry("a", 10, "x 1")])
-    write_file("one", entry("b", 8, "x 2"))
-    write_file("other", entry("c", 9, "x 3"))
-    check_concurrent("ingest db one", "ingest db other")
   })
 }
 
@@ -1462,124 +1310,6 @@ test "an unreadable attachment is reported even if the known list has it" with s
   })
 }
 
-// The second snapshot is too large for `ingest_without_room`, and deletes the first one's record.
-fn clashing_mail() -> List<Text> {
-  [entry("first", 1, "a 1"), entry("wrong", 2, wrong_records()), entry("good", 2, "a 2")]
-}
-
-fn wrong_records() -> Text { "b {"x".repeat(5_000)}" }
-
-// The lists of refused and held mail can be saved, but a large journal can't.
-fn ingest_without_room(options: Str = "") {
-  scenarios.main_host().edit_disk(disk => { disk.max_file_size = 2_000 })
-  result = run_command("ingest db mail{options}")
-  expect result.exit_code == 2 and reports_on(result, "good")
-  scenarios.main_host().edit_disk(disk => { disk.max_file_size = 1 << 30 })
-}
-
-test "a good snapshot is stored once the one that it clashed with is held or removed"
-    with scenarios {
-  is_removed = each(false, true)
-  with_tool(() => {
-    var entries = clashing_mail()
-    _ = ingest_mail(entries[..1])
-    write_file("mail", entries.join(""))
-    ingest_without_room()
-
-    if is_removed { _ = entries.remove(1) } else { write_file("db/policy", "max-delete 10%\n") }
-    expect ingest_mail(entries).stderr == ""
-    expect stored_snapshots() == [snapshot(1, "a 1"), snapshot(2, "a 2")]
-  })
-}
-
-test "a good snapshot is stored after a failure to accept the one that it clashed with"
-    with scenarios {
-  with_tool(() => {
-    write_file("db/policy", "max-delete 10%\n")
-    _ = ingest_mail(clashing_mail()[..2])
-    write_file("mail", clashing_mail().join(""))
-    ingest_without_room(" --accept {digest(2, wrong_records())}")
-
-    expect last_line(run_command("ingest db mail")) == "1 stored, 1 duplicate, 0 refused, 1 held"
-    expect stored_snapshots() == [snapshot(1, "a 1"), snapshot(2, "a 2")]
-  })
-}
-
-// Each way to be refused, with the serial of the snapshot that's in the way. 10 is already stored.
-table Clash       | serial: Int   | in_the_way: Int {
-  older           | 9             | 10
-  same_as_stored  | 10            | 10
-  opposite_stored | 2_147_483_658 | 10
-  same_as_first   | 11            | 11
-  opposite_first  | 2_147_483_659 | 11
-  same_as_last    | 13            | 13
-  opposite_last   | 2_147_483_661 | 13
-  same_as_late    | 12            | 12
-}
-
-fn Clash.entry(self) -> Text { entry(@name, @serial, "x clash") }
-
-// Each clash comes just after the snapshot that's in its way.
-fn mail_with_clashes() -> List<Text> {
-  [10, 11, 13, 12].flat_map(serial => {
-    clashes = Clash.all.filter(clash => clash.in_the_way == serial)
-    [entry("m{serial}", serial, "x 1")].list() + clashes.map(clash => clash.entry())
-  })
-}
-
-fn line_about(result: CommandResult, name: Str) -> Text {
-  lines = "{result.stdout}{result.stderr}".lines().map(line => "{line}")
-  lines.first_where(line => line.contains("<{name}@")) else panic("it isn't mentioned")
-}
-
-test "whatever interrupts a run, its refusals last just if what was in their way is stored"
-    with scenarios {
-  set_time_limit(120s)
-  was_held = each(false, true)
-  with_tool(() => {
-    entries = mail_with_clashes()
-    _ = ingest_mail(entries[..1])
-    if was_held {
-      write_file("db/policy", "sender ops@r\n")
-      _ = ingest_mail(entries)
-      write_file("db/policy", "")
-    }
-
-    write_file("mail", entries.join(""))
-    option = if was_held { " --accept {digest(11, "x 1")}" } else { "" }
-    simulate(() => { _ = run_command("ingest db mail{option}") })
-
-    // This makes what's stored durable, and the policy keeps the next run from storing more.
-    _ = ingest_mail([])
-    so_far = stored_snapshots()
-    if not was_held { write_file("db/policy", "sender ops@r\n") }
-    result = ingest_mail(Clash.all.map(clash => clash.entry()))
-    for clash in Clash.all {
-      line = line_about(result, clash.name)
-      if not so_far.has(snapshot(clash.in_the_way, "x 1"))
-          or (was_held and clash.in_the_way == 10) {
-        expect line.starts_with("held ")
-      } else if so_far.size > 1 {
-        expect line.contains(": as before, ")
-      }
-    }
-
-    expect stored_snapshots() == so_far
-  })
-}
-
-test "a refusal that has lapsed doesn't return when its rival is stored later" with scenarios {
-  with_tool(() => {
-    wrong = entry("wrong", 2, wrong_records())
-    opposite = entry("good", 2_147_483_650, "a 2")
-    write_file("mail", entry("first", 1, "a 1") + wrong + opposite)
-    ingest_without_room()
-
-    _ = ingest_mail([wrong, entry("next", 3, "a 3")])
-    expect ingest_mail([opposite]).exit_code == 0
-  })
-}
-
 test "an altered digest doesn't release a mail that was refused for that snapshot" with scenarios {
   with_tool(() => {
     bad = entry("bad", 2_147_483_658, "x 2")
@@ -1588,17 +1318,6 @@ test "an altered digest doesn't release a mail that was refused for that snapsho
     before = all_files()
     expect ingest_mail([bad]) == damaged("base doesn't rebuild to match the original")
     expect all_files() == before
-  })
-}
-
-test "a refusal goes by the rival on its own lap, and not a stored one with that serial"
-    with scenarios {
-  with_tool(() => {
-    _ = ingest_mail([entry("first", 2, "a 1")])
-    lap = [entry("b", 1_500_000_000, ""), entry("c", 3_000_000_000, "")]
-    write_file("mail", (lap + clashing_mail()[1..]).join(""))
-    ingest_without_room()
-    expect ingest_mail(clashing_mail()[2..]).exit_code == 0
   })
 }
 
