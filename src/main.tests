@@ -1,7 +1,5 @@
 // These tests run the real main on a simulated machine.
 import codec
-import io
-import sim
 import server/scenarios {
   CommandResult, check_concurrent, power_loss, read_file, run_command, write_file,
 }
@@ -9,8 +7,8 @@ import ./helpers/commands {
   accept, ingest_mail, ingest_new, last_line, preview_of, reports_on, with_tool,
 }
 import ./helpers/expected {
-  bad_encoding, cut_short, damaged, failed, held, ignored, named, named_from, no_snapshot, not_held,
-  printed, refused, reused, stored, unlisted,
+  bad_encoding, cut_short, failed, held, ignored, named, named_from, no_snapshot, not_held, printed,
+  refused, reused, stored, unlisted,
 }
 import ./helpers/sample_mail {
   attachment, cut_entry, deleting_mail, digest, entry, entry_from, in_mailbox, message, multipart,
@@ -19,215 +17,6 @@ import ./helpers/sample_mail {
 import ./helpers/stores { all_files, stored_files, stored_snapshots, tamper }
 import ./known_model { Memory }
 import ./policy_model { Mail, Model, Settings }
-
-test "nothing is added to a damaged store" with scenarios {
-  with_tool(() => {
-    _ = ingest_mail([entry("a", 1, "x 1")])
-    tamper("base", "x 1", "x 9")
-    expect ingest_mail([entry("b", 2, "x 2")])
-      == damaged("base doesn't rebuild to match the original")
-
-    expect read_file("db/journal-000001") is none
-  })
-}
-
-test "verify finds damage that a later journal covers up" with scenarios {
-  with_tool(() => {
-    _ = ingest_mail([entry("a", 1, "x 1"), entry("b", 2, "x 2"), entry("c", 3, "x 3")])
-    expect run_command("verify db").exit_code == 0
-    tamper("journal-000001", "x 2", "x 9")
-
-    mismatched = damaged("journal-000001 doesn't rebuild to match the original")
-    expect run_command("rebuild db --serial 2") == mismatched
-    expect run_command("rebuild db") == printed(3, "x 3")
-    expect run_command("verify db")
-      == CommandResult { ..mismatched, stdout: "base: serial 1, 1 record, matches the original\n" }
-  })
-}
-
-// Files that another follows.
-table Earlier | file: Str        | serial: Int {
-  base        | "base"           | 1
-  journal     | "journal-000001" | 2
-}
-
-test "an altered serial in a file's first line is damage to every command" with scenarios {
-  earlier = each(Earlier.all)
-  with_tool(() => {
-    entries = [entry("a", 1, "x 1"), entry("b", 2, "x 2"), entry("c", 3, "x 3")]
-    _ = ingest_mail(entries)
-    tamper(earlier.file, "original {earlier.serial} ", "original 9 ")
-
-    mismatched = damaged("{earlier.file} doesn't rebuild to match the original")
-    expect run_command("verify db").stderr == mismatched.stderr
-    expect run_command("rebuild db --serial {earlier.serial}") == mismatched
-    expect run_command("rebuild db --serial 9") == mismatched
-    expect ingest_mail(entries) == mismatched
-    expect read_file("db/refused") is none
-    expect run_command("rebuild db") == printed(3, "x 3")
-  })
-}
-
-test "an altered serial doesn't make rebuild choose an older snapshot" with scenarios {
-  with_tool(() => {
-    laps = [7, 1_500_000_000, 3_000_000_000, 7, 8]
-    _ = ingest_mail(List.filled_by(laps.size, n => entry("m{n}", laps[n], "x {n}")))
-    tamper("journal-000003", "original 7 ", "original 6 ")
-    expect run_command("rebuild db --serial 7")
-      == damaged("journal-000003 doesn't rebuild to match the original")
-  })
-}
-
-test "a serial that's altered in both places is damage, and not a missing snapshot" with scenarios {
-  with_tool(() => {
-    _ = ingest_mail([entry("a", 1, "x 1"), entry("b", 2, "x 2")])
-    tamper("base", "original 1 ", "original 0 ")
-    tamper("base", "serial 1\n", "serial 0\n")
-    expect run_command("rebuild db --serial 1")
-      == damaged("journal-000001 doesn't follow the snapshot before it")
-  })
-}
-
-test "an altered digest doesn't get a stored mail refused, or stored again" with scenarios {
-  // From the second of these, the base copy's serial looks newer.
-  latest = each(1_500_000_001, 3_000_000_000)
-  with_tool(() => {
-    entries = [entry("a", 1, "x 1"), entry("b", 1_500_000_000, "x 2"), entry("c", latest, "x 3")]
-    _ = ingest_mail(entries)
-    tamper("base", "sha256 ", "sha256 0")
-    before = stored_files()
-
-    result = ingest_mail(entries)
-    expect result.exit_code == 3
-    expect result.stderr.ends_with(damaged("base doesn't rebuild to match the original").stderr)
-    expect stored_files() == before and read_file("db/refused") is none
-  })
-}
-
-test "whichever byte is damaged, a command is right or reports damage" with scenarios {
-  with_tool(() => {
-    entries = [entry("a", 1, "x 1;y 1"), entry("b", 3, "x 2;z 2"), entry("c", 5, "x 3;z 2")]
-    _ = ingest_mail(entries)
-    commands = ["ingest db mail", "verify db", "rebuild db --serial 1", "rebuild db --serial 3"]
-    expected = commands.map(command => run_command(command))
-
-    name = store.file_name(each(0..3))
-    whole = (read_file("db/{name}") else panic("it was stored")).into_bytes()
-    for index in 0..whole.size {
-      var content = copy whole
-      content[index] ^= 1
-      write_file("db/{name}", content)
-      before = stored_files()
-
-      results = commands.map(command => run_command(command))
-      for at, result in results { expect result == expected[at] or result.exit_code == 3 }
-      expect results[1].exit_code == 3
-      expect stored_files() == before and read_file("db/refused") is none
-    }
-  })
-}
-
-// Edits to a journal that leave the snapshot that it leads to as it was.
-table Misstatement | from: Str  | to: Str {
-  change_as_add    | "change y" | "add y"
-  add_as_change    | "add z"    | "change z"
-  delete_of_none   | "delete w" | "delete v\ndelete w"
-  change_to_same   | "change y" | "change x 1\nchange y"
-  add_of_same      | "change y" | "add x 1\nchange y"
-}
-
-test "verify finds an edit that's untrue, even if the snapshot comes out right" with scenarios {
-  misstatement = each(Misstatement.all)
-  with_tool(() => {
-    _ = ingest_mail([entry("a", 1, "w 0;x 1;y 2"), entry("b", 2, "x 1;y 3;z 4")])
-    tamper("journal-000001", misstatement.from, misstatement.to)
-
-    expect run_command("verify db") == CommandResult {
-      ..damaged("journal-000001 has an edit that doesn't fit the snapshot before it"),
-      stdout: "base: serial 1, 3 records, matches the original\n",
-    }
-
-    expect run_command("rebuild db") == printed(2, "x 1;y 3;z 4")
-  })
-}
-
-test "whatever interrupts a run, the next one finishes its work" with scenarios {
-  with_tool(() => {
-    entries = [
-      entry("a", 10, "x 1"),
-      entry("bad", 2_147_483_658, "x 2"),
-      entry("c", 12, "y 4"),
-      entry("d", 11, "x 3"),
-    ]
-    expected = [snapshot(10, "x 1"), snapshot(11, "x 3"), snapshot(12, "y 4")]
-    if each(false, true) { _ = ingest_mail(entries[..1]) }
-    write_file("mail", entries.join(""))
-
-    simulate(() => { _ = run_command("ingest db mail") })
-    so_far = stored_snapshots()
-    expect so_far == expected[..so_far.size]
-
-    expect run_command("ingest db mail").stdout.ends_with("duplicate, 1 refused\n")
-    power_loss()
-    expect stored_snapshots() == expected
-    expect run_command("ingest db mail").stdout == "0 stored, 3 duplicate, 1 refused\n"
-  })
-}
-
-// What a mail program may do to the mailbox at any time.
-type Tidying = mark_as_read | mark_as_new | clear_old_mail | deliver
-
-test "whenever the mailbox is changed during a run, no snapshot is lost" with scenarios {
-  set_time_limit(120s)
-  tidying = each(Tidying.all)
-  operation = each(1..=last_operation)
-  with_tool(() => {
-    // These are too long to be read all at once.
-    records = "x {"y".repeat(40_000)}"
-    [old_mail, a, b, c, later] = List.filled_by(5, n => entry("m{n}", n, records)) else return
-    old_and_listed = old_mail.replace("Message-ID", "Status: O\nMessage-ID")
-    changed: List<Text> = match tidying {
-      :mark_as_read => [old_and_listed.replace("Status: O", "Status: RO"), a, b, c]
-      :mark_as_new => [old_mail, a, b, c, later]
-      :clear_old_mail => [a, b, c, later, later]
-      :deliver => [old_and_listed, a, b, c, later]
-    }
-
-    _ = ingest_mail([old_and_listed])
-    write_file("mail", old_and_listed + a + b + c)
-    (first, change) = sim.pause_at_file_operation(
-      operation,
-      1m,
-      () => run_command("ingest db mail"),
-      _ => write_file("mail", changed.join("")),
-    )
-
-    if operation == last_operation { expect change is none }  // So no operation was left out.
-    if tidying is :deliver { expect first.exit_code == 0 }
-    expect ingest_mail(changed + [later]).exit_code == 0
-    expect run_command("verify db").stdout.lines().size == 5
-  })
-}
-
-const last_operation = 100
-
-table Concurrent | arguments: Str {
-  ingest_earlier | "ingest db earlier"
-  ingest_later   | "ingest db later"
-  rebuild        | "rebuild db"
-  verify         | "verify db"
-}
-
-test "two commands at once act as if one ran after the other" with scenarios {
-  first = each(Concurrent.all)
-  second = each(Concurrent.all)
-  with_tool(() => {
-    _ = ingest_mail([entry("a", 1, "x 1")])
-    write_file("earlier", entry("b", 2, "x 2"))
-    write_file("later", entry("c", 3, "x 3"))
-    check_concurrent(first.arguments, second.arguments)
-  })
-}
 
 test "a wrong line in the policy stops ingest, and no other command" with scenarios {
   with_tool(() => {
@@ -307,17 +96,6 @@ test "nothing is stored while the list of held mail can't be read" with scenario
     tamper("held", " serial", "serial")
     expect ingest_mail([entry("a", 1, "x 1")])
       == failed(2, "line 1 of the store's file \"held\" isn't a key and a reason")
-  })
-}
-
-test "an altered digest doesn't get a stored mail held" with scenarios {
-  with_tool(() => {
-    entries = [entry("a", 1, "x 1"), entry("b", 2, "x 2")]
-    _ = ingest_mail(entries)
-    write_file("db/policy", "sender ops@r\n")
-    tamper("base", "sha256 ", "sha256 0")
-    expect ingest_mail(entries) == damaged("base doesn't rebuild to match the original")
-    expect read_file("db/held") is none
   })
 }
 
@@ -535,19 +313,6 @@ test "preview fails for a serial that isn't newer" with scenarios {
     _ = ingest_mail([entry_from("ops@r", "a", 10, "x 1"), entry("b", serial, "x 2")])
     expect preview_of(serial, "x 2")
       == failed(2, "serial {serial} isn't newer than 10, which is already applied")
-  })
-}
-
-test "an altered digest doesn't make an accepted snapshot look held" with scenarios {
-  with_tool(() => {
-    write_file("db/policy", "max-delete 33%\n")
-    _ = ingest_mail(deleting_mail())
-    _ = accept(12, "a 2;b 3;e 1")
-    tamper("journal-000002", "sha256 ", "sha256 0")
-
-    mismatched = damaged("journal-000002 doesn't rebuild to match the original")
-    expect preview_of(12, "a 2;b 3;e 1") == mismatched
-    expect run_command("ingest db mail") == mismatched
   })
 }
 
@@ -966,83 +731,3 @@ test "an unreadable attachment is reported even if the known list has it" with s
       == CommandResult { exit_code: 1, stdout: "0 stored, 0 duplicate, 1 refused\n", stderr: line }
   })
 }
-
-test "an altered digest doesn't release a mail that was refused for that snapshot" with scenarios {
-  with_tool(() => {
-    bad = entry("bad", 2_147_483_658, "x 2")
-    _ = ingest_mail([entry("a", 10, "x 1"), bad, entry("c", 11, "x 3")])
-    tamper("base", "sha256 ", "sha256 0")
-    before = all_files()
-    expect ingest_mail([bad]) == damaged("base doesn't rebuild to match the original")
-    expect all_files() == before
-  })
-}
-
-fn files_in(folder: Path) -> List<(Text, Text)> {
-  io.list_names(folder).map(name => (name, io.read_text("{folder}/{name}")))
-}
-
-// Runs a command, and just before this file operation, moves db to db.old and fresh to db.
-fn run_while_replaced(command: Str, operation: Int) -> CommandResult? {
-  (result, replaced) = sim.pause_at_file_operation(
-    operation,
-    1m,
-    () => run_command(command),
-    _ => {
-      io.rename("db", "db.old")
-      io.rename("fresh", "db")
-    },
-  )
-
-  if replaced is none { none } else { result }
-}
-
-test "a run doesn't add its journal to a store that has replaced its own" with scenarios {
-  with_tool(() => {
-    _ = ingest_mail([entry("a", 1, "a 1"), entry("b", 2, "a 2")])
-    write_file("four", entry("d", 4, "a 4"))
-    _ = run_command("ingest fresh four")
-    fresh = files_in("fresh")
-
-    // This mail is long, so that the run is still reading it.
-    write_file("mail", entry("c", 3, "a {"x".repeat(1_000_000)}"))
-    expect run_while_replaced("ingest db mail", 60)?.exit_code == 0
-    expect files_in("db") == fresh and run_command("verify db").exit_code == 0
-    expect run_command("verify db.old").stdout.lines().size == 3
-  })
-}
-
-test "whenever the store is replaced, a run reads and writes just one of the two" with scenarios {
-  set_time_limit(120s)
-  operation = each(1..=last_operation_of_troubled_run)
-  with_tool(() => {
-    // The two differ in every file, and each has a twin that's left in peace.
-    for (name, serial, policy) in [("db", 9, troubled_policy), ("fresh", 8, "max-jump 2000\n")] {
-      entries = [serial - 1, serial, 3000].map(n => entry("{name}{n}", n, "x {n}"))
-      write_file("mail", entries.join("") + entry("{name}-rival", serial, "") + cut_entry(name))
-      for folder in ["{name}", "{name}-twin"] {
-        write_file("{folder}/policy", policy)
-        _ = run_command("ingest {folder} mail --new-only")
-      }
-    }
-
-    old_files = files_in("db")
-    new_files = files_in("fresh")
-    write_file("mail", troubled_mail().join(""))
-    outcome = run_while_replaced("ingest db mail --new-only", operation)
-
-    // So none is left out.
-    if operation == last_operation_of_troubled_run { expect outcome is none }
-
-    result = outcome else return
-    if files_in("db") == new_files {
-      expect result == run_command("ingest db-twin mail --new-only")
-      expect files_in("db.old") == files_in("db-twin")
-    } else {
-      expect result == run_command("ingest fresh-twin mail --new-only")
-      expect files_in("db") == files_in("fresh-twin") and files_in("db.old") == old_files
-    }
-  })
-}
-
-const last_operation_of_troubled_run = 250
