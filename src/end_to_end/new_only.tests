@@ -1,17 +1,18 @@
-// These tests run the real main on a simulated machine.
+// What `--new-only` leaves out, and when trouble becomes known.
 import codec
 import server/scenarios { CommandResult, check_concurrent, read_file, run_command, write_file }
-import ./helpers/commands { ingest_mail, ingest_new, last_line, preview_of, reports_on, with_tool }
-import ./helpers/expected {
+import ../helpers/commands { ingest_mail, ingest_new, last_line, preview_of, reports_on, with_tool }
+import ../helpers/expected {
   bad_encoding, cut_short, held, ignored, named, no_snapshot, refused, reused, stored, unlisted,
 }
-import ./helpers/sample_mail {
+import ../helpers/sample_mail {
   attachment, cut_entry, digest, entry, entry_from, in_mailbox, message, multipart, snapshot,
   troubled_mail, troubled_policy, typed_attachment,
 }
-import ./helpers/stores { stored_snapshots, tamper }
-import ./known_model { Memory }
-import ./policy_model { Mail, Settings }
+import ../helpers/stores { stored_snapshots, tamper }
+import ../known_model { Memory }
+import ../policy_model { Mail, Settings }
+import ../store
 
 test "--new-only reports each refusal and hold once, and a plain run reports them all"
     with scenarios {
@@ -61,43 +62,6 @@ test "--new-only reports each refusal and hold once, and a plain run reports the
       == CommandResult {
         stdout: "{stored(5000, 2, named(1, "2"))}1 stored, 1 duplicate, 0 refused, 2 known\n",
       }
-  })
-}
-
-test "a mail with no Message-ID or Date is never known" with scenarios {
-  headers = each("", "Message-ID:\n", "Message-ID: \nDate: =?utf-8?q?_?=\n")
-  with_tool(() => {
-    nameless = in_mailbox(headers + attachment("7bit", snapshot(10, "a 9")))
-    expect last_line(ingest_new([entry("1", 10, "a 1"), nameless]))
-      == "1 stored, 0 duplicate, 1 refused"
-
-    again = run_command("ingest db mail --new-only")
-    expect again.exit_code == 1 and again.stdout == "0 stored, 1 duplicate, 1 refused\n"
-    expect again.stderr.ends_with(": as before, {reused}\n")
-  })
-}
-
-test "all trouble but unreadable mail becomes known, and ignored mail is still listed"
-    with scenarios {
-  with_tool(() => {
-    write_file("db/policy", "sender ops@r\nmax-delete 0%\n")
-    _ = ingest_mail([entry_from("ops@r", "a", 10, "x 1")])
-    entries = [
-      in_mailbox(multipart("hello", [])),
-      in_mailbox(multipart("garbled", [attachment("base64", "c2Vy!aWFs")])),
-      in_mailbox(message("other", "%PDF-1.4\n")),
-      cut_entry("cut"),
-      entry("stranger", 11, "x 2"),
-      entry_from("ops@r", "empty", 11, ""),
-      entry_from("ops@r", "late", 9, "x 2"),
-      entry_from("ops@r", "opposite", 2_147_483_658, "x 2"),
-    ]
-    expect last_line(ingest_new(entries)) == "0 stored, 0 duplicate, 5 refused, 2 held"
-    expect ingest_new(entries.reversed()) == CommandResult {
-      exit_code: 1,
-      stdout: ignored(named(8, "hello")) + "0 stored, 0 duplicate, 2 refused, 5 known\n",
-      stderr: refused(named(6, "other"), no_snapshot) + refused(named(7, "garbled"), bad_encoding),
-    }
   })
 }
 
@@ -151,24 +115,89 @@ test "a hold is new if its digest is, and so is a held mail's refusal" with scen
   })
 }
 
-test "whatever interrupts a --new-only run, no trouble goes unreported" with scenarios {
-  set_time_limit(120s)
+test "a mail with no Message-ID or Date is never known" with scenarios {
+  headers = each("", "Message-ID:\n", "Message-ID: \nDate: =?utf-8?q?_?=\n")
   with_tool(() => {
-    write_file("db/policy", troubled_policy)
-    write_file("mail", troubled_mail().join(""))
+    nameless = in_mailbox(headers + attachment("7bit", snapshot(10, "a 9")))
+    expect last_line(ingest_new([entry("1", 10, "a 1"), nameless]))
+      == "1 stored, 0 duplicate, 1 refused"
 
-    var first = CommandResult {}
-    simulate(() => { first = run_command("ingest db mail --new-only") })
-    second = run_command("ingest db mail --new-only")
-    for name in ["far", "rival", "cut"] {
-      expect reports_on(second, name)
-        or (reports_on(first, name) and last_line(first).ends_with("2 refused, 1 held"))
-      if first.exit_code is 2 | 3 { expect reports_on(second, name) }
+    again = run_command("ingest db mail --new-only")
+    expect again.exit_code == 1 and again.stdout == "0 stored, 1 duplicate, 1 refused\n"
+    expect again.stderr.ends_with(": as before, {reused}\n")
+  })
+}
+
+test "whatever a mail's headers hold, its trouble is known until its line is deleted" (
+  header: List<u8>,
+) with scenarios {
+  with_tool(() => {
+    id = "Message-ID: x=?utf-8?b?{codec.base64(header)}?=\n"
+    entries = [in_mailbox(id + attachment("7bit", "serial 1\n"))]
+    first = ingest_new(entries)
+    expect first.exit_code == 1
+    expect read_file("db/known")?.cut(' ').1 == first.stderr
+    expect ingest_new(entries)
+      == CommandResult { stdout: "0 stored, 0 duplicate, 0 refused, 1 known\n" }
+
+    write_file("db/known", "")
+    expect ingest_new(entries) == first
+  })
+}
+
+test "all trouble but unreadable mail becomes known, and ignored mail is still listed"
+    with scenarios {
+  with_tool(() => {
+    write_file("db/policy", "sender ops@r\nmax-delete 0%\n")
+    _ = ingest_mail([entry_from("ops@r", "a", 10, "x 1")])
+    entries = [
+      in_mailbox(multipart("hello", [])),
+      in_mailbox(multipart("garbled", [attachment("base64", "c2Vy!aWFs")])),
+      in_mailbox(message("other", "%PDF-1.4\n")),
+      cut_entry("cut"),
+      entry("stranger", 11, "x 2"),
+      entry_from("ops@r", "empty", 11, ""),
+      entry_from("ops@r", "late", 9, "x 2"),
+      entry_from("ops@r", "opposite", 2_147_483_658, "x 2"),
+    ]
+    expect last_line(ingest_new(entries)) == "0 stored, 0 duplicate, 5 refused, 2 held"
+    expect ingest_new(entries.reversed()) == CommandResult {
+      exit_code: 1,
+      stdout: ignored(named(8, "hello")) + "0 stored, 0 duplicate, 2 refused, 5 known\n",
+      stderr: refused(named(6, "other"), no_snapshot) + refused(named(7, "garbled"), bad_encoding),
     }
+  })
+}
 
-    expect stored_snapshots() == [snapshot(10, "x 1"), snapshot(11, "x 4")]
-    expect run_command("ingest db mail --new-only")
-      == CommandResult { stdout: "0 stored, 2 duplicate, 0 refused, 3 known\n" }
+fn pdf_entry() -> Text {
+  in_mailbox(multipart("p", [typed_attachment("application/pdf", "%PDF")]))
+}
+
+test "a mail with an unreadable attachment fails every --new-only run" with scenarios {
+  with_tool(() => {
+    gzipped = "Content-Type: application/gzip\n{attachment("base64", "H4sIAAAAAAAA")}"
+    unclosed = in_mailbox(multipart("z", [gzipped]).trim_suffix("--cut--\n"))
+    entries = [entry("1", 1, "a 1"), pdf_entry(), unclosed, cut_entry("c")]
+    first = ingest_new(entries)
+    expect last_line(first) == "1 stored, 0 duplicate, 3 refused"
+    expect reports_on(first, "p") and reports_on(first, "z")
+    expect ingest_new(entries) == CommandResult {
+      exit_code: 1,
+      stdout: "0 stored, 1 duplicate, 2 refused, 1 known\n",
+      stderr: first.stderr.trim_suffix(refused(named(4, "c"), cut_short)),
+    }
+  })
+}
+
+test "an unreadable attachment is reported even if the known list has it" with scenarios {
+  with_tool(() => {
+    line = refused("mail 1 id \"<p@r>\"", no_snapshot)
+    write_file(
+      "db/known",
+      "4df4657cecbc12d2eeb00d8d811a63b899bc597169434d5d1b504eb6f71aa703 {line}",
+    )
+    expect ingest_new([pdf_entry().replace("@registry.example>", "@r>")])
+      == CommandResult { exit_code: 1, stdout: "0 stored, 0 duplicate, 1 refused\n", stderr: line }
   })
 }
 
@@ -220,20 +249,24 @@ test "a list of known trouble that can't be saved is warned of" with scenarios {
   })
 }
 
-test "whatever a mail's headers hold, its trouble is known until its line is deleted" (
-  header: List<u8>,
-) with scenarios {
+test "whatever interrupts a --new-only run, no trouble goes unreported" with scenarios {
+  set_time_limit(120s)
   with_tool(() => {
-    id = "Message-ID: x=?utf-8?b?{codec.base64(header)}?=\n"
-    entries = [in_mailbox(id + attachment("7bit", "serial 1\n"))]
-    first = ingest_new(entries)
-    expect first.exit_code == 1
-    expect read_file("db/known")?.cut(' ').1 == first.stderr
-    expect ingest_new(entries)
-      == CommandResult { stdout: "0 stored, 0 duplicate, 0 refused, 1 known\n" }
+    write_file("db/policy", troubled_policy)
+    write_file("mail", troubled_mail().join(""))
 
-    write_file("db/known", "")
-    expect ingest_new(entries) == first
+    var first = CommandResult {}
+    simulate(() => { first = run_command("ingest db mail --new-only") })
+    second = run_command("ingest db mail --new-only")
+    for name in ["far", "rival", "cut"] {
+      expect reports_on(second, name)
+        or (reports_on(first, name) and last_line(first).ends_with("2 refused, 1 held"))
+      if first.exit_code is 2 | 3 { expect reports_on(second, name) }
+    }
+
+    expect stored_snapshots() == [snapshot(10, "x 1"), snapshot(11, "x 4")]
+    expect run_command("ingest db mail --new-only")
+      == CommandResult { stdout: "0 stored, 2 duplicate, 0 refused, 3 known\n" }
   })
 }
 
@@ -298,37 +331,5 @@ test "--new-only stores, refuses and holds as a plain run does, and reports as a
         expect read_file("db/{name}") == read_file("twin/{name}")
       }
     }
-  })
-}
-
-fn pdf_entry() -> Text {
-  in_mailbox(multipart("p", [typed_attachment("application/pdf", "%PDF")]))
-}
-
-test "a mail with an unreadable attachment fails every --new-only run" with scenarios {
-  with_tool(() => {
-    gzipped = "Content-Type: application/gzip\n{attachment("base64", "H4sIAAAAAAAA")}"
-    unclosed = in_mailbox(multipart("z", [gzipped]).trim_suffix("--cut--\n"))
-    entries = [entry("1", 1, "a 1"), pdf_entry(), unclosed, cut_entry("c")]
-    first = ingest_new(entries)
-    expect last_line(first) == "1 stored, 0 duplicate, 3 refused"
-    expect reports_on(first, "p") and reports_on(first, "z")
-    expect ingest_new(entries) == CommandResult {
-      exit_code: 1,
-      stdout: "0 stored, 1 duplicate, 2 refused, 1 known\n",
-      stderr: first.stderr.trim_suffix(refused(named(4, "c"), cut_short)),
-    }
-  })
-}
-
-test "an unreadable attachment is reported even if the known list has it" with scenarios {
-  with_tool(() => {
-    line = refused("mail 1 id \"<p@r>\"", no_snapshot)
-    write_file(
-      "db/known",
-      "4df4657cecbc12d2eeb00d8d811a63b899bc597169434d5d1b504eb6f71aa703 {line}",
-    )
-    expect ingest_new([pdf_entry().replace("@registry.example>", "@r>")])
-      == CommandResult { exit_code: 1, stdout: "0 stored, 0 duplicate, 1 refused\n", stderr: line }
   })
 }
