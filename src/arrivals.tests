@@ -1,6 +1,8 @@
+import io
 import system { FakeDisk }
 import tasks
 import ./helpers/sample_mail { attachment, entry, in_mailbox, multipart }
+import ./helpers/stores { parsed_snapshot }
 
 with Fs, Disk, FileInfo, FileControl = FakeDisk.new()
 
@@ -94,4 +96,32 @@ test "a mail may reach the limit on snapshots, but not pass it" {
     [200, 201].map(count => multipart("m", List.filled(count, file)).replace("Message-", "Old-"))
   (snapshots, reports) = survey_in_limited_memory(mails.map(text => header + text))
   expect snapshots == 200 and reports.size == 1 and reports[0].ends_with(too_much)
+}
+
+fn read_again(mailbox: Mailbox, arrival: Arrival) -> Snapshot? {
+  var second_reading = SecondReading.new([arrival])
+  second_reading.read(mailbox, arrival)
+}
+
+test "a mailbox that's rewritten between the two readings is noticed" {
+  first = entry("a", 1, "x 1")
+  second = entry("b", 2, "x 2")
+  io.save("mail", first + second)
+  mailbox = Mailbox.open("mail")
+  arrival = survey_mailbox(mailbox).arrivals[1]
+  expect read_again(mailbox, arrival) == parsed_snapshot(2, "x 2")
+
+  file = io.open_to_write("mail")
+  file.resize(0)
+  file.add(
+    each(
+      first,
+      second + first,
+      first + entry("b", 2, "x 9"),
+      "\n\n\n" + second + first,
+      first + second[..second.size - 20],
+      first + entry("b", 2, "x 1;x 2"),
+    )
+  )
+  expect read_again(mailbox, arrival) is none
 }

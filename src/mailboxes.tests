@@ -108,3 +108,15 @@ test "a mail that a Content-Length hides is reported" {
   body = "hello\n\n{entry("b", 2, "a 2").trim_suffix("\n")}"
   expect is_refused_for_another(findings_in(in_mailbox("Content-Length: {body.size}\n\n{body}")))
 }
+
+test "a mailbox that's rewritten during the first reading is noticed" {
+  // These are too long to be read all at once.
+  entries = [1, 2, 3].map(serial => entry("m{serial}", serial, "x {"y".repeat(200_000)}"))
+  io.save("mail", entries.join(""))
+  mailbox = Mailbox.open("mail")
+  expect mailbox.each_message(found => {
+    if found.offset == 0 {
+      io.open_to_write("mail").write_at(0, entries.join("").replace("<m1@", "<m1.marked@"))
+    }
+  }) fails MailboxChanged {}
+}
