@@ -70,6 +70,13 @@ test "a badly wrapped header that hides a snapshot is damage" {
   expect found("stray\n{message("m", file)}") fails mime.RecoverableError.stray_line
 }
 
+test "of two damaged attachments, the first gives the reason" {
+  wrapped = "Content-Disposition: attachment; filename=\"long\nname.txt\"\n\n{snapshot(1, "")}"
+  garbled = attachment("base64", "c2Vy!aWFs")
+  expect found(multipart("m", [wrapped, garbled])) fails mime.RecoverableError.stray_line
+  expect found(multipart("m", [garbled, wrapped])) fails mime.DecodeError.damaged
+}
+
 test "wherever a header has a stray line, every snapshot is found or the mail is damaged" {
   files = [snapshot(1, "a 1"), snapshot(2, "a 2")]
   parts = [

@@ -36,6 +36,15 @@ test "with nothing stored, preview prints the snapshot" with scenarios {
   })
 }
 
+test "preview finds a hold that an earlier version listed" with scenarios {
+  with_tool(() => {
+    key = "a55930792da0736f503ca72207c4dc55cce76b8f190c208a90e442d3884eed13"
+    write_file("db/held", "{key} serial 5 {unlisted}\n")
+    write_file("mail", entry("h", 5, "b 2;a 1").replace("@registry.example>", "@r>"))
+    expect preview_of(5, "a 1;b 2") == printed(5, "a 1;b 2")
+  })
+}
+
 test "preview fails for a serial that isn't newer" with scenarios {
   serial = each(9, 10, 2_147_483_658)
   with_tool(() => {

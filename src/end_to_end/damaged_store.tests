@@ -2,7 +2,7 @@
 import server/scenarios { CommandResult, read_file, run_command, write_file }
 import ../helpers/commands { accept, ingest_mail, preview_of, with_tool }
 import ../helpers/expected { damaged, printed }
-import ../helpers/sample_mail { deleting_mail, entry }
+import ../helpers/sample_mail { deleting_mail, digest, entry, snapshot }
 import ../helpers/stores { all_files, stored_files, tamper }
 import ../store
 
@@ -28,6 +28,23 @@ test "verify finds damage that a later journal covers up" with scenarios {
     expect run_command("rebuild db") == printed(3, "x 3")
     expect run_command("verify db")
       == CommandResult { ..mismatched, stdout: "base: serial 1, 1 record, matches the original\n" }
+  })
+}
+
+test "the base copy can still be rebuilt if the journal after it is wrong" with scenarios {
+  with_tool(() => {
+    write_file("db/base", "original 1 sha256 {digest(1, "a 1")}\n{snapshot(1, "a 1")}")
+    write_file(
+      "db/journal-000001",
+      "original 2 sha256 {digest(2, "a 2")}\njournal 1 to 2\nchange a 7\nend of journal\n",
+    )
+
+    expect run_command("verify db") == CommandResult {
+      ..damaged("journal-000001 doesn't rebuild to match the original"),
+      stdout: "base: serial 1, 1 record, matches the original\n",
+    }
+
+    expect run_command("rebuild db --journal 0") == printed(1, "a 1")
   })
 }
 

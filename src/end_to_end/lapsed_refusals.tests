@@ -1,7 +1,8 @@
 // A refusal lapses if its rival, the snapshot that was in its way, never gets stored.
 // The second snapshot is too large for `ingest_without_room`, and deletes the first one's record.
-import server/scenarios { CommandResult, run_command, write_file }
+import server/scenarios { CommandResult, read_file, run_command, write_file }
 import ../helpers/commands { ingest_mail, last_line, reports_on, with_tool }
+import ../helpers/expected { refused, stored }
 import ../helpers/sample_mail { digest, entry, snapshot }
 import ../helpers/stores { stored_snapshots }
 
@@ -67,6 +68,31 @@ test "a refusal goes by the rival on its own lap, and not a stored one with that
     write_file("mail", (lap + clashing_mail()[1..]).join(""))
     ingest_without_room()
     expect ingest_mail(clashing_mail()[2..]).exit_code == 0
+  })
+}
+
+test "a listed refusal lapses if it names a rival that isn't stored, and stands if it names none"
+    with scenarios {
+  with_tool(() => {
+    _ = ingest_mail([entry("first", 1, "a 1")])
+    reason = "serial 3 has already been used for different records"
+    standing = "ad64259197cda92126ef4ded550386fcd1b14b8f7097eae3d4828b47c5707386 {reason}\n"
+    write_file(
+      "db/refused",
+      "0b345a146598e833c28a52492a7661f482101b18811f0e8847cb4785d04706f1 "
+        + "serial 2 has already been used for different records; "
+        + "rests on serial 2 sha256 {digest(2, "a 9")}\n{standing}",
+    )
+
+    entries = [entry("good", 2, "a 2"), entry("old", 3, "a 3")]
+    expect ingest_mail(entries.map(text => text.replace("@registry.example>", "@r>")))
+      == CommandResult {
+        exit_code: 1,
+        stdout: stored(2, 1, "mail 1 id \"<good@r>\"") + "1 stored, 0 duplicate, 1 refused\n",
+        stderr: refused("mail 2 id \"<old@r>\"", "as before, {reason}"),
+      }
+
+    expect read_file("db/refused") == standing
   })
 }
 

@@ -3,7 +3,7 @@ import server/scenarios { CommandResult, check_concurrent, read_file, run_comman
 import ../helpers/commands { ingest_mail, last_line, with_tool }
 import ../helpers/expected { failed, named, printed, refused, reused }
 import ../helpers/sample_mail { attachment, entry, in_mailbox, multipart, snapshot }
-import ../helpers/stores { stored_files }
+import ../helpers/stores { stored_files, tamper }
 
 table Bad     | serial: Int   | reason: Str {
   backwards   | 7             | "is older than 10, which is already applied"
@@ -120,6 +120,17 @@ test "whatever text is in the list of refused mail, a run loses none of it" (lin
 
     kept = (read_file("db/refused") else "").lines()
     for line in text.lines() { expect line.is_blank() or kept.has(line) }
+  })
+}
+
+test "a refusal's line is saved again just as it was, however its rival is spelled" with scenarios {
+  rival = each("10", "0010", "+10", "10 ")
+  with_tool(() => {
+    _ = ingest_mail([entry("a", 10, "x 1"), entry("first", 10, "x 2")])
+    tamper("refused", "rests on serial 10", "rests on serial {rival}")
+    line = read_file("db/refused") else panic("one was refused")
+    _ = ingest_mail([entry("second", 5, "x 3")])
+    expect read_file("db/refused") is some(saved) and saved != line and saved.starts_with(line)
   })
 }
 

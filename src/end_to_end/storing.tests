@@ -1,7 +1,7 @@
 // Which snapshots `ingest` stores, and in what order.
-import server/scenarios { CommandResult, read_file }
+import server/scenarios { CommandResult, read_file, run_command }
 import ../helpers/commands { ingest_mail, with_tool }
-import ../helpers/expected { named, stored }
+import ../helpers/expected { named, printed, refused, stored }
 import ../helpers/sample_mail { entry, snapshot }
 import ../helpers/stores { stored_files, stored_snapshots }
 import ../policy_model { Eighth }
@@ -28,6 +28,41 @@ test "duplicates are skipped, in one run or a later one" with scenarios {
     before = stored_files()
     expect ingest_mail(entries) == CommandResult { stdout: "0 stored, 3 duplicate, 0 refused\n" }
     expect stored_files() == before
+  })
+}
+
+test "late mail is put in its place across the wrap, and an ambiguous serial stays refused"
+    with scenarios {
+  with_tool(() => {
+    opposite = entry("opposite", 2_147_483_647, "a 9")
+    ambiguous = "serial 2147483647 is ambiguous, being exactly 2^31 from 4294967295"
+    expect ingest_mail([
+      entry("a", 4_294_967_295, "a 1;b 1"),
+      opposite,
+      entry("two", 2, "c 2"),
+      entry("one", 1, "c 1;a 2;b 1"),
+    ])
+      == CommandResult {
+        exit_code: 1,
+        stdout: stored(4_294_967_295, 0, named(1, "a"))
+          + stored(1, 1, named(4, "one"))
+          + stored(2, 2, named(3, "two"))
+          + "3 stored, 0 duplicate, 1 refused\n",
+        stderr: refused(named(2, "opposite"), ambiguous),
+      }
+
+    expect run_command("verify db") == CommandResult {
+      stdout: "base: serial 4294967295, 2 records, matches the original\n"
+        + "journal-000001: serial 1, 3 records, matches the original\n"
+        + "journal-000002: serial 2, 1 record, matches the original\n",
+    }
+
+    expect run_command("rebuild db --serial 1") == printed(1, "a 2;b 1;c 1")
+    expect ingest_mail([opposite]) == CommandResult {
+      exit_code: 1,
+      stdout: "0 stored, 0 duplicate, 1 refused\n",
+      stderr: refused(named(1, "opposite"), "as before, {ambiguous}"),
+    }
   })
 }
 
