@@ -8,6 +8,7 @@ import ./ledgers
 import ./mailboxes { Mailbox, MailboxChanged }
 import ./plans { Past, Plan }
 import ./policies { Policy }
+import ./refused_list
 import ./reports { Report, Totals, Trouble }
 import ./store
 
@@ -128,7 +129,7 @@ pub fn run(
   // These come before the snapshots, since a new one may make a refused one look newer, or bring a
   // held one within the limits.
   if plan.refusals != past.refusals or not past.unstored_rivals.is_empty() {
-    ledgers.save(writer.folder, :refused, plan.refusals)
+    refused_list.save(writer.folder, plan.refusals)
   }
 
   holds = plan.holds_to_save(past)

@@ -1,33 +1,32 @@
 // Decides what becomes of each snapshot in the mailbox.
 import io
 import ./arrivals { Arrival }
-import ./ledgers { Reasons }
+import ./ledgers { Holds }
 import ./mailboxes { Mailbox }
 import ./ordering { Queue, Refusal, Waiting }
 import ./policies { Policy }
+import ./refused_list { Refusals, RefusedMail }
 import ./screening
 import ./serials { Serial }
 import ./snapshots { Id, Snapshot }
 
 // What earlier runs have left in the store. `refusals` leaves out those whose rivals aren't stored,
 // and `unstored_rivals` has the serials of those rivals.
-pub data Past { stored: Set<Id>, refusals: Reasons, unstored_rivals: Set<Serial>, holds: Reasons }
+pub data Past { stored: Set<Id>, refusals: Refusals, unstored_rivals: Set<Serial>, holds: Holds }
 
 pub fn Past.load(folder: io.Folder, history: [Id]) -> Past {
   digests = Set.of(history.map(id => id.digest))
-  var refusals = Reasons(), unstored_rivals = Set<Serial>()
-  for key, text in ledgers.load(folder, :refused) {
-    if rival_in(text) is some(rival) and not digests.has(rival.digest) {
+  var refusals = Refusals(), unstored_rivals = Set<Serial>()
+  for key, refusal in take refused_list.load(folder) {
+    if refusal.rival is some(rival) and not digests.has(rival.digest) {
       unstored_rivals.add(rival.serial)
     } else {
-      refusals[key] = text
+      refusals[key] = refusal
     }
   }
 
   Past { stored: Set.of(history), refusals, unstored_rivals, holds: ledgers.load(folder, :held) }
 }
-
-fn rival_in(refusal: Str) -> Id? { ledgers.split_refusal(refusal).1 }
 
 // Whether it has been stored or refused, so that there's nothing more to decide.
 pub fn Past.has_settled(self, arrival: Arrival) -> Bool {
@@ -53,7 +52,7 @@ pub fn Past.find_held(self, arrivals: [Arrival], digest: Str) -> Size {
 }
 
 // The holds that stand in this run. An accepted snapshot, and those after it, are judged afresh.
-fn Past.standing_holds(self, arrivals: [Arrival], accepted: Text?) -> Reasons {
+fn Past.standing_holds(self, arrivals: [Arrival], accepted: Text?) -> Holds {
   digest = accepted else return @holds
   earlier = Set.of(arrivals[..@find_held(arrivals, digest)].map(arrival => arrival.key))
   @holds.filter((key, _) => earlier.has(key))
@@ -70,8 +69,8 @@ pub type Verdict =
 pub data Plan {
   queue: Queue,
   known: Set<Id>,
-  refusals: Reasons,
-  holds: Reasons,
+  refusals: Refusals,
+  holds: Holds,
   verdicts: List<Verdict> = [],
 }
 
@@ -132,23 +131,21 @@ pub fn Plan.new(
   plan
 }
 
-// A mail that's about to be stored stays on the list, so that it's still held if the run stops
-// first. Once it's stored, it counts as a duplicate. One whose refusal has a rival stays too, since
-// that refusal only stands if the rival gets stored.
-pub fn Plan.holds_to_save(self, past: Past) -> Reasons {
+// A mail stays on the list for as long as it could come up for judgment again. So one that's about
+// to be stored stays, in case the run stops first, and so does one whose refusal can lapse.
+pub fn Plan.holds_to_save(self, past: Past) -> Holds {
   var holds = past.holds
   for key, reason in @holds { holds[key] = reason }
-  holds.retain((key, _) => not (@refusals.get(key) is some(text) and rival_in(text) is none))
+  holds.retain((key, _) => match @refusals.get(key) {
+    none => true
+    some(refusal) => refusal.can_lapse()
+  })
+
   holds
 }
 
 // Those that `consider` could put in the queue. Copies of one mail share the fate of the first.
-fn find_candidates(
-  arrivals: [Arrival],
-  past: Past,
-  holds: Reasons,
-  policy: Policy,
-) -> List<Arrival> {
+fn find_candidates(arrivals: [Arrival], past: Past, holds: Holds, policy: Policy) -> List<Arrival> {
   var seen = Set<Text>(), found = List<Arrival>()
   for arrival in arrivals {
     if seen.has(arrival.key) or past.has_settled(arrival) or holds.has(arrival.key) { continue }
@@ -167,8 +164,8 @@ fn passes_sender_rule(arrival: Arrival, policy: Policy) -> Bool {
 fn Plan.consider(edit self, arrivals: [Arrival], ticket: Size, policy: Policy) -> Verdict {
   arrival = arrivals[ticket]
   if @known.has(arrival.id) { return :duplicate }
-  if @refusals.get(arrival.key) is some(text) {
-    return :refused(ledgers.split_refusal(text).0, is_as_before: true)
+  if @refusals.get(arrival.key) is some(earlier) {
+    return :refused(earlier.reason, is_as_before: true)
   }
 
   if @holds.get(arrival.key) is some(reason) { return :held(reason) }
@@ -182,11 +179,8 @@ fn Plan.consider(edit self, arrivals: [Arrival], ticket: Size, policy: Policy) -
 
   if @queue.offer(Waiting { serial, ticket }) is some(refusal) {
     reason = explain(serial, refusal)
-    @refusals[arrival.key] = match @queue.rival(refusal) {
-      some(rival) => ledgers.with_rival(reason, arrivals[rival.ticket].id)
-      none => reason
-    }
-
+    rival = @queue.rival(refusal).map(waiting => arrivals[waiting.ticket].id)
+    @refusals[arrival.key] = RefusedMail(reason, rival)
     return :refused(reason, is_as_before: false)
   }
 

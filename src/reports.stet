@@ -5,7 +5,7 @@ import io
 import sha256
 import system { Stdout }
 import unix { Stderr }
-import ./ledgers { Reasons }
+import ./ledgers
 import ./mail { Origin }
 
 pub data Totals {
@@ -81,12 +81,15 @@ pub spec fn was_printed(key: Text) -> Bool {
   any Trouble.print(trouble) returned true { trouble.key() == key }
 }
 
-// `known` is none if this run is to leave nothing out, and make nothing known. `printed` has the
-// lines that this run has printed, by their keys.
+// The line that reported each refusal or hold, by `Trouble.key`.
+pub type ReportLines = ledgers.Lines
+
+// `known` is none if this run is to leave nothing out, and make nothing known. `printed` is what
+// this run has printed.
 pub type Report {
   pub totals: Totals = Totals {},
-  pub readonly known: Reasons?,
-  pub readonly printed: Reasons = Reasons(),
+  pub readonly known: ReportLines?,
+  pub readonly printed: ReportLines = ReportLines(),
 }
 
 // Whether it has the same list as `earlier`, and has only noted what has really been printed since.

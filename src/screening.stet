@@ -1,6 +1,6 @@
 // Finds the snapshots that are over the policy's limits.
 import ./arrivals { Arrival, SecondReading }
-import ./ledgers { Reasons }
+import ./ledgers { Holds }
 import ./mailboxes { Mailbox, MailboxChanged }
 import ./ordering { Queue, Waiting }
 import ./policies { Deletions, Policy }
@@ -14,8 +14,8 @@ pub fn find_holds(
   candidates: [Arrival],
   latest: Snapshot?,
   policy: Policy,
-) -> Reasons {
-  if policy.max_jump is none and policy.max_delete is none { return Reasons() }
+) -> Holds {
+  if policy.max_jump is none and policy.max_delete is none { return Holds() }
 
   var screen = Screen.new(candidates)
   while screen.run_round(mailbox, latest, policy) is :order_may_change {}
@@ -31,7 +31,7 @@ type Screen {
   second_reading: SecondReading,
   parsed: Map<Size, Snapshot> = Map(),
   counted: Map<(Size?, Size), Deletions> = Map(),
-  holds: Reasons = Reasons(),
+  holds: Holds = Holds(),
 }
 
 fn Screen.new(candidates: [Arrival]) -> Screen {
