@@ -1,8 +1,10 @@
 // Finds the snapshots in a mailbox, and reads them again when they're needed, so that they don't
 // all have to be in memory at once.
 import ./ledgers
-import ./mail { Origin }
+import ./mail
 import ./mailboxes { Mailbox }
+import ./origins { Origin }
+import ./senders
 import ./snapshots { Id, Snapshot }
 
 // Where to find a snapshot again: its mail's offset, and which of that mail's snapshots it is.
@@ -25,7 +27,7 @@ pub fn survey_mailbox(mailbox: Mailbox) -> Survey {
   var survey = Survey {}, mail_count = 0
   mailbox.each_message(entry => {
     mail_count += 1
-    origin = mail.origin(mail_count, entry.message)
+    origin = origins.origin(mail_count, entry.message)
     if entry.seems_to_contain_another {
       survey.findings.push(:unreadable(origin, "it's damaged: it seems to contain another mail"))
     } else {
@@ -48,7 +50,7 @@ fn Survey.read_mail(edit self, message: [u8], origin: Origin, offset: Size) {
 
   if files.is_empty() { @findings.push(:no_snapshot(origin)) }
   shared_origin = Frozen.of(origin)
-  sender = mail.sender(message).map(address => Frozen.of(address))
+  sender = senders.sender(message).map(address => Frozen.of(address))
   for index, file in files {
     snapshot = snapshots.parse(file) catch e {
       @findings.push(:malformed(shared_origin, "its snapshot is malformed: {e}"))

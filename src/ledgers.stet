@@ -7,7 +7,7 @@ import codec
 import io
 import sha256
 import system
-import ./mail { Origin }
+import ./origins { Origin }
 import ./snapshots { Id }
 
 // Each is kept in the store's file of the same name.

@@ -1,71 +1,6 @@
-// Finds the snapshots in one email, and names the email in reports.
+// Finds the snapshots in one email.
 import extra/mime
 import ./snapshots
-
-// What an administrator needs to find a mail. `number` counts from 1 in the mailbox.
-pub data Origin { number: Int, from: Text?, subject: Text?, date: Text?, message_id: Text? }
-
-pub Origin is Shown {
-  fn text(self) -> LogLine {
-    var line: LogLine = "mail {@number}"
-    if @from is some(from) { line = "{line} from {from}" }
-    if @subject is some(subject) { line = "{line} subject {subject}" }
-    if @date is some(date) { line = "{line} date {date}" }
-    if @message_id is some(id) { line = "{line} id {id}" }
-    line
-  }
-}
-
-pub fn origin(number: Int, message: [u8]) -> Origin {
-  headers = mime.Headers.parse(message)
-  Origin {
-    number,
-    from: headers.get_text("from"),
-    subject: headers.get_text("subject"),
-    date: headers.get_text("date"),
-    message_id: headers.get_text("message-id"),
-  }
-}
-
-// The address that a mail says it's from, unless it names none or several.
-pub fn sender(message: [u8]) -> Text? {
-  [field] = mime.Headers.parse(message).get_all("from") else return none
-  only_address(field)
-}
-
-// The one address in a From header's value, in lower case.
-pub fn only_address(field: [u8]) -> Text? {
-  [mailbox] = (mime.parse_mailboxes_strict(field) catch _ { return none }) else return none
-
-  // The parser takes `<a@x> <b@x>` and `<a@x> b@x` for one mailbox.
-  if without_quotes_and_comments(field).cut('>').1 is some(rest) {
-    if rest.has('<') or rest.has('@') { return none }
-  }
-
-  mailbox.address.lower_ascii()
-}
-
-// If one of them isn't closed, nothing is left out, since the parser then reads them as plain text.
-fn without_quotes_and_comments(field: [u8]) -> List<u8> {
-  var kept = List<u8>(), comment_depth = 0, is_quoted = false, is_escaped = false
-  for c in field {
-    if is_escaped {
-      is_escaped = false
-    } else if c == '\\' and (is_quoted or comment_depth > 0) {
-      is_escaped = true
-    } else if c == '"' and comment_depth == 0 {
-      is_quoted = not is_quoted
-    } else if c == '(' and not is_quoted {
-      comment_depth += 1
-    } else if c == ')' and comment_depth > 0 {
-      comment_depth -= 1
-    } else if not is_quoted and comment_depth == 0 {
-      kept.push(c)
-    }
-  }
-
-  if is_quoted or comment_depth > 0 { copy field } else { kept }
-}
 
 pub data UnreadableAttachments {}
 

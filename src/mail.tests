@@ -115,57 +115,3 @@ test "a stray line that can't be hiding a snapshot isn't damage" {
   expect found(multipart("m", ["Content-Disposition: attachment"])) fails UnreadableAttachments {}
   expect found(multipart("m", ["A note with no header.", attachment("7bit", file)])) == [file]
 }
-
-test "a mail is named by its headers, which can't forge a line of the report" {
-  headers = "From: Ops <ops@registry.example>\nSubject: =?utf-8?Q?a=0Ab?=\nMessage-ID: <1@x>\n\n"
-  expect "{origin(3, headers)}"
-    == `mail 3 from "Ops <ops@registry.example>" subject "a\x0ab" id "<1@x>"`
-  expect "{origin(4, "")}" == "mail 4"
-}
-
-test "a mail's date is read, and shown as it was written" {
-  dated = origin(1, "Date: Thu, 7 Jan 2027 06:00:00 +0100\nMessage-ID: <1@x>\n\n")
-  expect "{dated}" == `mail 1 date "Thu, 7 Jan 2027 06:00:00 +0100" id "<1@x>"`
-}
-
-test "the sender is the address alone, in lower case" {
-  field = each(
-    "ops@r",
-    "Registry <OPS@R>",
-    "Registry,\n Operations <ops@r>",
-    "ops@r (Eve <eve@x>)",
-    "<ops@r> (for (us) eve@x)",
-    `"Eve \" <eve@x>, (" <ops@r>`,
-    "=?utf-8?Q?=3Ceve=40x=3E?= <ops@r>",
-    "eve@x <ops@r>",
-    "Sad :-( <ops@r>",
-    "Team: ops@r;",
-  )
-  expect sender("FROM: {field}\nSender: eve@x\n\nFrom: eve@x\n") == "ops@r"
-}
-
-test "a display name or a comment doesn't pass for the sender" {
-  field = each(`"ops@r" <eve@x>`, "ops@r <eve@x>", `"<ops@r>" <eve@x>`, "eve@x (<ops@r>)")
-  expect sender("From: {field}\n\n") == "eve@x"
-}
-
-test "only ASCII case is disregarded" { expect sender("From: É\u{212a}@R\n\n") == "É\u{212a}@r" }
-
-test "a mail has no sender unless it has one From header with one address" {
-  headers = each(
-    "Sender: ops@r",
-    "From:",
-    "From: ops@r\nfrom: ops@r",
-    "From: ops@r\nstray\nFrom : eve@x",
-    "From: ops@r, eve@x",
-    "From: ops@r, ops@r",
-    "From: Team: ops@r, eve@x;",
-    "From: Eve <eve@x> Ops <ops@r>",
-    "From: <root><ops@r>",
-    "From: <ops@r> eve@x",
-    `From: "<eve@x> <ops@r>`,
-    "From: (<eve@x> <ops@r>",
-    "From: <ops@r",
-  )
-  expect sender("{headers}\n\n") is none
-}

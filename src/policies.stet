@@ -1,6 +1,6 @@
 // The administrator's rules for which snapshots may be stored without being accepted first.
 import io
-import ./mail
+import ./senders
 import ./serials { Serial }
 import ./snapshots { Id, Snapshot }
 
@@ -17,7 +17,7 @@ pub data Policy {
 
 pub fn Policy.is_waived_for(self, id: Id) -> Bool { @accepted == id.digest }
 
-// `sender` is what `mail.sender` found.
+// `sender` is what `senders.sender` found.
 pub fn Policy.allows_sender(self, sender: Text?) -> Bool {
   @senders.is_empty() or (sender is some(address) and @senders.has(address))
 }
@@ -104,5 +104,5 @@ fn with_setting(take policy: Policy, line: Str) -> Policy? {
 
 // No mail could match anything else. U+FFFD stands for any bytes that weren't UTF-8.
 fn is_bare_address(word: Str) -> Bool {
-  mail.only_address(word) == word.lower_ascii() and not word.contains("\u{fffd}")
+  senders.only_address(word) == word.lower_ascii() and not word.contains("\u{fffd}")
 }

@@ -6,7 +6,7 @@ import sha256
 import system { Stdout }
 import unix { Stderr }
 import ./ledgers
-import ./mail { Origin }
+import ./origins { Origin }
 
 pub data Totals {
   stored: Int = 0,
