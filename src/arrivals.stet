@@ -2,7 +2,7 @@
 // all have to be in memory at once.
 import ./ledgers
 import ./mail
-import ./mailboxes { Mailbox }
+import ./mailboxes { Entry, Mailbox }
 import ./origins { Origin }
 import ./senders
 import ./snapshots { Id, Snapshot }
@@ -16,57 +16,56 @@ pub data Arrival { id: Id, origin: Frozen<Origin>, sender: Frozen<Text>?, place:
 
 pub type Finding =
   | snapshot(ticket: Size)  // The ticket is an index in the survey's arrivals.
-  | no_snapshot(Origin)
-  | malformed(Frozen<Origin>, LogLine)
-  | unreadable(Origin, LogLine)  // The mail is damaged, or none of its attachments is a snapshot.
+  | malformed(Frozen<Origin>, snapshots.FormatError)
+  | no_snapshot(Frozen<Origin>)
+  | unreadable(Frozen<Origin>, mail.Unreadable)
 
 // What the first reading found, in mailbox order.
-pub data Survey { arrivals: List<Arrival> = [], findings: List<Finding> = [] }
+pub data Survey { arrivals: List<Arrival> = [], findings: List<Finding> = [], mail_count: Int = 0 }
 
 pub fn survey_mailbox(mailbox: Mailbox) -> Survey {
-  var survey = Survey {}, mail_count = 0
-  mailbox.each_message(entry => {
-    mail_count += 1
-    origin = origins.origin(mail_count, entry.message)
-    if entry.seems_to_contain_another {
-      survey.findings.push(:unreadable(origin, "it's damaged: it seems to contain another mail"))
-    } else {
-      survey.read_mail(entry.message, origin, entry.offset)
-    }
-  })
-
+  var survey = Survey {}
+  mailbox.each_message(entry => survey.add_mail(mailbox, entry))
   survey
 }
 
-fn Survey.read_mail(edit self, message: [u8], origin: Origin, offset: Size) {
-  files = mail.snapshot_files(message) catch e {
-    @findings.push(match e {
-      mail.UnreadableAttachments(_) => :unreadable(origin, "none of its attachments is a snapshot")
-      else => :unreadable(origin, "it's damaged: {e}")
-    })
-
+fn Survey.add_mail(edit self, mailbox: Mailbox, entry: Entry) {
+  files = mail.read(mailbox, entry) catch mail.Unreadable(reason) {
+    origin = @count_mail(entry)
+    @findings.push(:unreadable(origin, reason))
     return
   }
 
-  if files.is_empty() { @findings.push(:no_snapshot(origin)) }
-  shared_origin = Frozen.of(origin)
-  sender = senders.sender(message).map(address => Frozen.of(address))
+  // Anyone can mark a mail, so it's only taken for the folder's own if it would be ignored anyway.
+  if files.is_empty() and entry.is_marked_as_folder_data { return }
+
+  origin = @count_mail(entry)
+  if files.is_empty() {
+    @findings.push(:no_snapshot(origin))
+  } else {
+    @add_snapshots(files, entry, origin)
+  }
+}
+
+// Gives a mail the next number.
+fn Survey.count_mail(edit self, entry: Entry) -> Frozen<Origin> {
+  @mail_count += 1
+  Frozen.of(origins.origin(@mail_count, entry.message))
+}
+
+fn Survey.add_snapshots(edit self, files: [List<u8>], entry: Entry, origin: Frozen<Origin>) {
+  sender = senders.sender(entry.message).map(address => Frozen.of(address))
   for index, file in files {
     snapshot = snapshots.parse(file) catch e {
-      @findings.push(:malformed(shared_origin, "its snapshot is malformed: {e}"))
+      @findings.push(:malformed(origin, e))
       continue
     }
 
     id = snapshot.id()
-    key = ledgers.key(origin, id)
+    key = ledgers.key(origin.value, id)
+    place = Place { offset: entry.offset, index }
     @findings.push(:snapshot(@arrivals.size))
-    @arrivals.push(Arrival {
-      id,
-      origin: shared_origin,
-      sender,
-      place: Place { offset, index },
-      key,
-    })
+    @arrivals.push(Arrival { id, origin, sender, place, key })
   }
 }
 

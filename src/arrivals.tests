@@ -15,7 +15,7 @@ fn survey_in_limited_memory(mails: [Text], megabytes: Size = 200) -> (Int, List<
     expect survey.findings[0] is :snapshot(0)
     reports = survey.findings.filter_map(finding => {
       :unreadable(origin, reason) = finding else return none
-      "{origin}: {reason}"
+      "{origin.value}: {reason}"
     })
 
     (survey.arrivals.size - 1, reports)

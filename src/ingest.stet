@@ -26,6 +26,7 @@ pub fn run(
     Mailbox.open,
     Mailbox.each_message,
     Mailbox.message_at,
+    Mailbox.message_as_quoted,
     plans.require_store,
     io.make_folders,
     io.Folder.open_to_edit,
@@ -177,12 +178,14 @@ fn report_skipped(edit report: Report, survey: Survey, plan: Plan) {
     }
 
     match finding {
-      :no_snapshot(origin) => Console.line("ignored {origin}: no snapshot is attached")
-      :malformed(origin, reason) => {
+      :no_snapshot(origin) => Console.line("ignored {origin.value}: no snapshot is attached")
+      :malformed(origin, error) => {
+        reason: LogLine = "its snapshot is malformed: {error}"
         report.add(Trouble { kind: :refused, origin: origin.value, reason })
       }
-      :unreadable(origin, reason) => {
-        report.add(Trouble { kind: :refused, origin, reason, can_be_known: false })
+      :unreadable(origin, cause) => {
+        reason = cause.text()
+        report.add(Trouble { kind: :refused, origin: origin.value, reason, can_be_known: false })
       }
       :snapshot(ticket) => match plan.verdicts[ticket] {
         :queued | :held(_) => {}

@@ -40,13 +40,17 @@ test "a snapshot in the mail's own text, or in a bounced mail, isn't read" {
   file = snapshot(1, "a 1")
   bounced = "Content-Type: message/rfc822\n\n{attachment("7bit", file)}"
   expect found("Subject: hello\n\n{file}").is_empty()
-  expect found(multipart("m", [bounced])) fails UnreadableAttachments {}
+  expect found(multipart("m", [bounced])) fails Unreadable.only_other_files
 }
 
 test "a damaged mail fails" {
   whole = message("m", snapshot(1, "a 1"))
-  expect found(whole.trim_suffix("--cut--\n")) fails mime.RecoverableError.missing_final_boundary
-  expect found(multipart("m", [attachment("base64", "c2Vy!aWFs")])) fails mime.DecodeError.damaged
+  expect found(whole.trim_suffix("--cut--\n")) fails Unreadable.bad_structure(
+    :missing_final_boundary
+  )
+  expect found(multipart("m", [attachment("base64", "c2Vy!aWFs")])) fails Unreadable.bad_encoding(
+    :damaged
+  )
 }
 
 test "a mail that's cut short never gives part of a snapshot, even one that looks closed" {
@@ -66,15 +70,15 @@ test "a badly wrapped header doesn't lose the snapshot" {
 test "a badly wrapped header that hides a snapshot is damage" {
   file = snapshot(1, "a 1")
   wrapped = "Content-Disposition: attachment; filename=\"long\nname.txt\"\n\n{file}"
-  expect found(multipart("m", [wrapped])) fails mime.RecoverableError.stray_line
-  expect found("stray\n{message("m", file)}") fails mime.RecoverableError.stray_line
+  expect found(multipart("m", [wrapped])) fails Unreadable.bad_structure(:stray_line)
+  expect found("stray\n{message("m", file)}") fails Unreadable.bad_structure(:stray_line)
 }
 
 test "of two damaged attachments, the first gives the reason" {
   wrapped = "Content-Disposition: attachment; filename=\"long\nname.txt\"\n\n{snapshot(1, "")}"
   garbled = attachment("base64", "c2Vy!aWFs")
-  expect found(multipart("m", [wrapped, garbled])) fails mime.RecoverableError.stray_line
-  expect found(multipart("m", [garbled, wrapped])) fails mime.DecodeError.damaged
+  expect found(multipart("m", [wrapped, garbled])) fails Unreadable.bad_structure(:stray_line)
+  expect found(multipart("m", [garbled, wrapped])) fails Unreadable.bad_encoding(:damaged)
 }
 
 test "wherever a header has a stray line, every snapshot is found or the mail is damaged" {
@@ -97,7 +101,7 @@ test "wherever a header has a stray line, every snapshot is found or the mail is
   for line in whole.lines() {
     if is_in_header {
       outcome = found(whole[..at] + stray + whole[at..]) catch e {
-        expect e is not UnreadableAttachments(_)
+        expect e is not :only_other_files
         files[..count].list()
       }
 
@@ -112,6 +116,8 @@ test "wherever a header has a stray line, every snapshot is found or the mail is
 test "a stray line that can't be hiding a snapshot isn't damage" {
   file = snapshot(1, "a 1")
   expect found("Subject: hello\nNo files today.\n").is_empty()
-  expect found(multipart("m", ["Content-Disposition: attachment"])) fails UnreadableAttachments {}
+  expect found(multipart("m", [
+    "Content-Disposition: attachment",
+  ])) fails Unreadable.only_other_files
   expect found(multipart("m", ["A note with no header.", attachment("7bit", file)])) == [file]
 }

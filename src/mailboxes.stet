@@ -3,9 +3,6 @@ import crc
 import io
 import system
 import extra/mbox
-import extra/mime
-import ./mail
-import ./separators { has_start_of_mail }
 
 pub type Mailbox { file: io.File }
 
@@ -32,16 +29,9 @@ fn new_reader() -> mbox.Reader {
   reader
 }
 
-// A mail program may keep its own data in the first message. Any sender can write the header that
-// marks it, so one that may have a snapshot is still mail.
-fn is_folder_data(message: mbox.Message, offset: Size) -> Bool {
-  offset == 0
-    and message.is_folder_data()
-    and (mail.snapshot_files(message.bytes) catch _ { return false }).is_empty()
-}
-
-// A message, and its offset in the file.
-pub data Entry { message: [u8], offset: Size, seems_to_contain_another: Bool }
+// `message` is what the reader made of the file's bytes from `offset` to `end`. A mail program may
+// keep its own data in the first message, but any sender can write the header that marks it.
+pub data Entry { message: [u8], offset: Size, end: Size, is_marked_as_folder_data: Bool }
 
 // Passes each message to `visit` in order. It fails at the end if the file was rewritten meanwhile,
 // since a message may then have been garbled or missed. New mail may be added at any time.
@@ -55,29 +45,20 @@ pub fn Mailbox.each_message<E>(self, visit: fn(Entry) fails E) {
       chunk
     }) else break
 
-    seems_to_contain_another = @seems_to_contain_another(message.bytes, offset, reader.offset())
-    if seems_to_contain_another or not is_folder_data(message, offset) {
-      visit(Entry { message: message.bytes, offset, seems_to_contain_another })
-    }
+    is_marked_as_folder_data = offset == 0 and message.is_folder_data()
+    visit(Entry { message: message.bytes, offset, end: reader.offset(), is_marked_as_folder_data })
   }
 
   if @checksum_up_to(input.position()) != checksum { fail MailboxChanged {} }
 }
 
-// `message` is what the reader made of the file's bytes from `start` to `end`.
-fn Mailbox.seems_to_contain_another(self, message: [u8], start: Size, end: Size) -> Bool {
-  if not has_start_of_mail(message) { return false }
-
-  // A line that's quoted in the file doesn't count, but the reader may have removed its `>`.
-  var input = @file.reader(at: start, max_bytes: end - start), reader = new_reader()
+// Reads a message again, without taking the `>` off its `>From ` lines.
+pub fn Mailbox.message_as_quoted(self, entry: Entry) -> List<u8> {
+  var input = @file.reader(at: entry.offset, max_bytes: entry.end - entry.offset)
+  var reader = new_reader()
   reader.keeps_quoting = true
   again = reader.next(() => input.next()) catch mbox.FormatError(_) { none }
-  quoted = again else fail MailboxChanged {}
-
-  header_lines = mime.Headers.parse(message).raw.count(c => c == '\n')
-  var body = quoted.bytes[..]
-  for _ in 0..header_lines { body = body.cut('\n').1 else fail MailboxChanged {} }
-  has_start_of_mail(body)
+  (take again else fail MailboxChanged {}).bytes
 }
 
 fn Mailbox.checksum_up_to(self, end: Size) -> u64 {
