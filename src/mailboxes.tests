@@ -57,6 +57,7 @@ table Line    | content: Str                               | is_first: Bool | is
   in_middle   | "sent From a@r Thu Jan  7 00:00:00 2027 by Eve" | false     | false
   in_sentence | "sent From a@r Thu Jan  7 00:00:00 2027."  | false          | false
   no_date     | "sent From a@r"                            | false          | false
+  no_time     | "sent From - The Registry"                 | false          | false
   no_year     | "sent From a@r Thu Jan  7 00:00:00"        | false          | false
   lower_case  | "from a@r Thu Jan  7 00:00:00 2027"        | false          | false
   from_field  | "From: a@r"                                | false          | true

@@ -34,10 +34,18 @@ fn may_be_separator(line: [u8]) -> Bool {
 fn is_whole_separator(line: [u8]) -> Bool {
   (_sender, some(rest)) = line[opening.size..].cut(' ') else return false
   date = rest.words().list()
-  date.any(word => word.has(':'))
-    and not date.any(word => word[0] is 'a'..='z')
-    and (rest.trim_end().last() is some(c) and (c.is_digit() or c.is_letter()))
-    and (mbox.parse(concat([line, "\n"])) catch _ { return false }).size == 1
+
+  // This keeps out a line with no time, as in `From - The Registry`.
+  if not date.any(word => word.has(':')) { return false }
+
+  // This keeps out a sentence that goes on after the date, as in `2027 by Eve`.
+  if date.any(word => word[0] is 'a'..='z') { return false }
+
+  // This keeps out one that ends with the date and some punctuation, as in `2027.`
+  if not (rest.trim_end().last() is some(c) and (c.is_digit() or c.is_letter())) { return false }
+
+  // This keeps out what the reader wouldn't take on a line of its own, such as a time with no year.
+  (mbox.parse(concat([line, "\n"])) catch _ { return false }).size == 1
 }
 
 fn is_field(line: [u8]) -> Bool {
