@@ -7,7 +7,7 @@ import ./arrivals { Finding, SecondReading, Survey, survey_mailbox }
 import ./ledgers
 import ./mailboxes { Mailbox, MailboxChanged }
 import ./plans { Past, Plan }
-import ./policies { Policy }
+import ./policies { Terms }
 import ./refused_list
 import ./reports { Report, Totals, Trouble }
 import ./store
@@ -64,7 +64,7 @@ pub fn run(
       any Past.load(_, _) returned past {
         any survey_mailbox(_) returned found {
           any arrival in found.arrivals {
-            arrival.id == id and plans.may_be_stored(arrival, past, Policy { ..policy, accepted })
+            arrival.id == id and plans.may_be_stored(arrival, past, Terms { policy, accepted })
           }
         }
       }
@@ -113,10 +113,10 @@ pub fn run(
   mailbox = Mailbox.open(mailbox_path)
   if accepted is not none { plans.require_store(folder) }
   var writer = store.Writer.open(folder)
-  policy = Policy { ..policies.load(writer.folder), accepted }
+  terms = Terms { policy: policies.load(writer.folder), accepted }
   past = Past.load(writer.folder, writer.history)
   survey = survey_mailbox(mailbox)
-  plan = Plan.new(mailbox, survey.arrivals, writer.latest, past, policy)
+  plan = Plan.new(mailbox, survey.arrivals, writer.latest, past, terms)
   var report = Report.new(writer.folder, is_new_only)
   report_skipped(edit report, survey, plan)
 
@@ -149,8 +149,8 @@ pub fn run(
     if snapshot.serial != waiting.serial { panic("the ticket is for another snapshot") }
 
     // The plan was made from cached counts, so this measures what's really about to be stored.
-    if writer.latest is some(before) and not policy.is_waived_for(arrival.id) {
-      if not policy.allows_change(before, snapshot) { panic("it should have been held") }
+    if writer.latest is some(before) and not terms.is_waived_for(arrival.id) {
+      if not terms.policy.allows_change(before, snapshot) { panic("it should have been held") }
     }
 
     name = store.file_name(writer.append(snapshot, arrival.id))

@@ -4,7 +4,7 @@ import ./arrivals { Arrival }
 import ./ledgers { Holds }
 import ./mailboxes { Mailbox }
 import ./ordering { Queue, Refusal, Waiting }
-import ./policies { Policy }
+import ./policies { Terms }
 import ./refused_list { Refusals, RefusedMail }
 import ./screening
 import ./serials { Serial }
@@ -75,10 +75,10 @@ pub data Plan {
 }
 
 // Its sender is listed unless it was accepted, and if nothing was accepted, it wasn't held before.
-pub spec fn may_be_stored(arrival: Arrival, past: Past, policy: Policy) -> Bool {
-  is_listed = arrival.sender is some(address) and policy.senders.has(address.value)
-  (policy.senders.size == 0 or is_listed or policy.accepted == arrival.id.digest)
-    and if policy.accepted is none { not past.holds.has(arrival.key) }
+pub spec fn may_be_stored(arrival: Arrival, past: Past, terms: Terms) -> Bool {
+  is_listed = arrival.sender is some(address) and terms.policy.senders.has(address.value)
+  (terms.policy.senders.size == 0 or is_listed or terms.accepted == arrival.id.digest)
+    and if terms.accepted is none { not past.holds.has(arrival.key) }
 }
 
 pub fn Plan.new(
@@ -86,7 +86,7 @@ pub fn Plan.new(
   arrivals: [Arrival],
   latest: Snapshot?,
   past: Past,
-  policy: Policy,
+  terms: Terms,
 ) -> Plan {
   claim if succeeds { result.queue.stored == latest?.serial }
 
@@ -95,13 +95,13 @@ pub fn Plan.new(
     result.verdicts.size == arrivals.size and every waiting in result.queue.waiting {
       waiting.ticket < arrivals.size
         and result.verdicts[waiting.ticket] is :queued
-        and may_be_stored(arrivals[waiting.ticket], past, policy)
+        and may_be_stored(arrivals[waiting.ticket], past, terms)
     }
   }
 
-  var holds = past.standing_holds(arrivals, policy.accepted)
-  candidates = find_candidates(arrivals, past, holds, policy)
-  for key, reason in screening.find_holds(mailbox, candidates, latest, policy) {
+  var holds = past.standing_holds(arrivals, terms.accepted)
+  candidates = find_candidates(arrivals, past, holds, terms)
+  for key, reason in screening.find_holds(mailbox, candidates, latest, terms) {
     holds[key] = reason
   }
 
@@ -114,17 +114,17 @@ pub fn Plan.new(
 
   for ticket in 0..arrivals.size {
     invariant plan.verdicts.size == ticket and plan.queue.stored == latest?.serial
-    invariant if policy.accepted is none {
+    invariant if terms.accepted is none {
       every key, _ in past.holds { plan.holds.has(key) }
     }
 
     invariant every waiting in plan.queue.waiting {
       waiting.ticket < ticket
         and plan.verdicts[waiting.ticket] is :queued
-        and may_be_stored(arrivals[waiting.ticket], past, policy)
+        and may_be_stored(arrivals[waiting.ticket], past, terms)
     }
 
-    verdict = plan.consider(arrivals, ticket, policy)
+    verdict = plan.consider(arrivals, ticket, terms)
     plan.verdicts.push(verdict)
   }
 
@@ -145,23 +145,23 @@ pub fn Plan.holds_to_save(self, past: Past) -> Holds {
 }
 
 // Those that `consider` could put in the queue. Copies of one mail share the fate of the first.
-fn find_candidates(arrivals: [Arrival], past: Past, holds: Holds, policy: Policy) -> List<Arrival> {
+fn find_candidates(arrivals: [Arrival], past: Past, holds: Holds, terms: Terms) -> List<Arrival> {
   var seen = Set<Text>(), found = List<Arrival>()
   for arrival in arrivals {
     if seen.has(arrival.key) or past.has_settled(arrival) or holds.has(arrival.key) { continue }
 
     seen.add(arrival.key)
-    if passes_sender_rule(arrival, policy) { found.push(arrival) }
+    if passes_sender_rule(arrival, terms) { found.push(arrival) }
   }
 
   found
 }
 
-fn passes_sender_rule(arrival: Arrival, policy: Policy) -> Bool {
-  policy.allows_sender(arrival.sender?.value) or policy.is_waived_for(arrival.id)
+fn passes_sender_rule(arrival: Arrival, terms: Terms) -> Bool {
+  terms.policy.allows_sender(arrival.sender?.value) or terms.is_waived_for(arrival.id)
 }
 
-fn Plan.consider(edit self, arrivals: [Arrival], ticket: Size, policy: Policy) -> Verdict {
+fn Plan.consider(edit self, arrivals: [Arrival], ticket: Size, terms: Terms) -> Verdict {
   arrival = arrivals[ticket]
   if @known.has(arrival.id) { return :duplicate }
   if @refusals.get(arrival.key) is some(earlier) {
@@ -171,7 +171,7 @@ fn Plan.consider(edit self, arrivals: [Arrival], ticket: Size, policy: Policy) -
   if @holds.get(arrival.key) is some(reason) { return :held(reason) }
 
   serial = arrival.id.serial
-  if not passes_sender_rule(arrival, policy) {
+  if not passes_sender_rule(arrival, terms) {
     reason = "serial {serial} has an unlisted sender"
     @holds[arrival.key] = reason
     return :held(reason)

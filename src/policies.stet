@@ -8,14 +8,12 @@ pub type Jump = Int where 1 <= it <= 2_147_483_647
 pub type Percent = Int where 0 <= it <= 100
 
 // The senders are in lower case. A policy with no settings allows everything.
-pub data Policy {
-  senders: Set<Text> = Set(),
-  max_jump: Jump? = none,
-  max_delete: Percent? = none,
-  accepted: Text? = none,  // The digest that was given to `--accept`.
-}
+pub data Policy { senders: Set<Text> = Set(), max_jump: Jump? = none, max_delete: Percent? = none }
 
-pub fn Policy.is_waived_for(self, id: Id) -> Bool { @accepted == id.digest }
+// What one run judges snapshots by: the store's policy, and any digest that `--accept` was given.
+pub data Terms { policy: Policy, accepted: Text? }
+
+pub fn Terms.is_waived_for(self, id: Id) -> Bool { @accepted == id.digest }
 
 // `sender` is what `senders.sender` found.
 pub fn Policy.allows_sender(self, sender: Text?) -> Bool {

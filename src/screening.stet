@@ -3,7 +3,7 @@ import ./arrivals { Arrival, SecondReading }
 import ./ledgers { Holds }
 import ./mailboxes { Mailbox, MailboxChanged }
 import ./ordering { Queue, Waiting }
-import ./policies { Deletions, Policy }
+import ./policies { Deletions, Terms }
 import ./serials { Serial }
 import ./snapshots { Id, Snapshot }
 
@@ -13,12 +13,12 @@ pub fn find_holds(
   mailbox: Mailbox,
   candidates: [Arrival],
   latest: Snapshot?,
-  policy: Policy,
+  terms: Terms,
 ) -> Holds {
-  if policy.max_jump is none and policy.max_delete is none { return Holds() }
+  if terms.policy.max_jump is none and terms.policy.max_delete is none { return Holds() }
 
   var screen = Screen.new(candidates)
-  while screen.run_round(mailbox, latest, policy) is :order_may_change {}
+  while screen.run_round(mailbox, latest, terms) is :order_may_change {}
   screen.holds
 }
 
@@ -57,11 +57,11 @@ fn Screen.put_in_order(self, latest: Serial?) -> Queue {
 
 type Outcome = finished | order_may_change
 
-fn Screen.run_round(edit self, mailbox: Mailbox, latest: Snapshot?, policy: Policy) -> Outcome {
+fn Screen.run_round(edit self, mailbox: Mailbox, latest: Snapshot?, terms: Terms) -> Outcome {
   order = @put_in_order(latest?.serial).waiting
   var previous: Waiting? = none
   for place, waiting in order {
-    if @excess(mailbox, latest, policy, previous, waiting) is some(reason) {
+    if @excess(mailbox, latest, terms, previous, waiting) is some(reason) {
       @holds[@candidates[waiting.ticket].key] = reason
       @remaining.retain(other => other.ticket != waiting.ticket)
       if @may_have_affected_others(waiting, order[place + 1..]) { return :order_may_change }
@@ -86,21 +86,21 @@ fn Screen.excess(
   edit self,
   mailbox: Mailbox,
   latest: Snapshot?,
-  policy: Policy,
+  terms: Terms,
   previous: Waiting?,
   waiting: Waiting,
 ) -> Text? {
   Waiting { serial, ticket } = waiting
-  if policy.is_waived_for(@candidates[ticket].id) { return none }
+  if terms.is_waived_for(@candidates[ticket].id) { return none }
 
   from = try (previous?.serial else latest?.serial)  // The base copy isn't measured.
-  if not policy.allows_jump(from, serial) {
+  if not terms.policy.allows_jump(from, serial) {
     return "serial {serial} jumps {serial -% from} from {from}"
   }
 
-  if policy.max_delete is none { return none }
+  if terms.policy.max_delete is none { return none }
   deletions = @deletions(mailbox, latest, previous?.ticket, ticket)
-  if policy.allows_deletions(deletions) { return none }
+  if terms.policy.allows_deletions(deletions) { return none }
   "serial {serial} deletes {deletions.gone} of {deletions.total} records"
 }
 
