@@ -4,9 +4,10 @@ import file_details
 import io
 import system { Stdout }
 import ./arrivals { Finding, SecondReading, Survey, survey_mailbox }
+import ./earlier_runs { NotHeld, Past }
 import ./ledgers
 import ./mailboxes { Mailbox, MailboxChanged }
-import ./plans { Past, Plan }
+import ./plans { Plan }
 import ./policies { Terms }
 import ./refused_list
 import ./reports { Report, Totals, Trouble }
@@ -27,7 +28,7 @@ pub fn run(
     Mailbox.each_message,
     Mailbox.message_at,
     Mailbox.message_as_quoted,
-    plans.require_store,
+    store.exists,
     io.make_folders,
     io.Folder.open_to_edit,
     io.Folder.lock,
@@ -111,7 +112,7 @@ pub fn run(
   claim before reports.Trouble.print(_) { Stdout.flush never called }
 
   mailbox = Mailbox.open(mailbox_path)
-  if accepted is not none { plans.require_store(folder) }
+  if accepted is not none and not store.exists(folder) { fail NotHeld {} }
   var writer = store.Writer.open(folder)
   terms = Terms { policy: policies.load(writer.folder), accepted }
   past = Past.load(writer.folder, writer.history)
@@ -119,19 +120,11 @@ pub fn run(
   plan = Plan.new(mailbox, survey.arrivals, writer.latest, past, terms)
   var report = Report.new(writer.folder, is_new_only)
   report_skipped(edit report, survey, plan)
-
-  // If a stored digest is damaged, that snapshot's own mail looks like another with its serial, and
-  // a refusal that rests on it looks as if it had lapsed.
-  unsettled = survey.arrivals.filter(arrival => not past.has_settled(arrival))
-  writer.check_history(
-    Set.of(unsettled.map(arrival => arrival.id.serial)).union(past.unstored_rivals)
-  )
+  writer.check_history(past.serials_in_doubt(survey.arrivals))
 
   // These come before the snapshots, since a new one may make a refused one look newer, or bring a
   // held one within the limits.
-  if plan.refusals != past.refusals or not past.unstored_rivals.is_empty() {
-    refused_list.save(writer.folder, plan.refusals)
-  }
+  if plan.changes_refused_list(past) { refused_list.save(writer.folder, plan.refusals) }
 
   holds = plan.holds_to_save(past)
   if holds != past.holds { ledgers.save(writer.folder, :held, holds) }

@@ -1,6 +1,6 @@
 // Decides what becomes of each snapshot in the mailbox.
-import io
 import ./arrivals { Arrival }
+import ./earlier_runs { Past }
 import ./ledgers { Holds }
 import ./mailboxes { Mailbox }
 import ./ordering { Queue, Refusal, Waiting }
@@ -9,54 +9,6 @@ import ./refused_list { Refusals, RefusedMail }
 import ./screening
 import ./serials { Serial }
 import ./snapshots { Id, Snapshot }
-
-// What earlier runs have left in the store. `refusals` leaves out those whose rivals aren't stored,
-// and `unstored_rivals` has the serials of those rivals.
-pub data Past { stored: Set<Id>, refusals: Refusals, unstored_rivals: Set<Serial>, holds: Holds }
-
-pub fn Past.load(folder: io.Folder, history: [Id]) -> Past {
-  digests = Set.of(history.map(id => id.digest))
-  var refusals = Refusals(), unstored_rivals = Set<Serial>()
-  for key, refusal in take refused_list.load(folder) {
-    if refusal.rival is some(rival) and not digests.has(rival.digest) {
-      unstored_rivals.add(rival.serial)
-    } else {
-      refusals[key] = refusal
-    }
-  }
-
-  Past { stored: Set.of(history), refusals, unstored_rivals, holds: ledgers.load(folder, :held) }
-}
-
-// Whether it has been stored or refused, so that there's nothing more to decide.
-pub fn Past.has_settled(self, arrival: Arrival) -> Bool {
-  @stored.has(arrival.id) or @refusals.has(arrival.key)
-}
-
-pub data NotHeld {}
-
-pub NotHeld is Shown {
-  fn text(self) -> LogLine { "that snapshot isn't held, or isn't in this mailbox" }
-}
-
-// Opening a store would create it, which asking for what isn't held mustn't do.
-pub fn require_store(folder: Path) {
-  if not io.exists(folder) { fail NotHeld {} }
-}
-
-// Returns the ticket of the first arrival that has this digest, and is still held.
-pub fn Past.find_held(self, arrivals: [Arrival], digest: Str) -> Size {
-  arrivals.find_where(arrival => {
-    arrival.id.digest == digest and @holds.has(arrival.key) and not @has_settled(arrival)
-  }) else fail NotHeld {}
-}
-
-// The holds that stand in this run. An accepted snapshot, and those after it, are judged afresh.
-fn Past.standing_holds(self, arrivals: [Arrival], accepted: Text?) -> Holds {
-  digest = accepted else return @holds
-  earlier = Set.of(arrivals[..@find_held(arrivals, digest)].map(arrival => arrival.key))
-  @holds.filter((key, _) => earlier.has(key))
-}
 
 pub type Verdict =
   | queued
@@ -131,8 +83,13 @@ pub fn Plan.new(
   plan
 }
 
-// A mail stays on the list for as long as it could come up for judgment again. So one that's about
-// to be stored stays, in case the run stops first, and so does one whose refusal can lapse.
+// Whether this run has a line to add to STORE/refused, or a lapsed one to drop from it.
+pub fn Plan.changes_refused_list(self, past: Past) -> Bool {
+  @refusals.size > past.refusals.size or not past.lapsed.is_empty()
+}
+
+// A mail stays in STORE/held for as long as it could come up for judgment again. So one that's
+// about to be stored stays, in case the run stops first, and so does one whose refusal can lapse.
 pub fn Plan.holds_to_save(self, past: Past) -> Holds {
   var holds = past.holds
   for key, reason in @holds { holds[key] = reason }

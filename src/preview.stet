@@ -1,8 +1,8 @@
 // The `preview` command, which shows what accepting a held snapshot would store.
 import io
 import ./arrivals { SecondReading, survey_mailbox }
+import ./earlier_runs { NotHeld, Past }
 import ./mailboxes { Mailbox, MailboxChanged }
-import ./plans { Past }
 import ./serials { Serial }
 import ./store
 import ./store_files
@@ -31,7 +31,7 @@ pub fn run(folder: Path, mailbox_path: Path, digest: Str) {
 
 fn body_to_store(folder: Path, mailbox_path: Path, digest: Str) -> Text {
   mailbox = Mailbox.open(mailbox_path)
-  plans.require_store(folder)
+  if not store.exists(folder) { fail NotHeld {} }
 
   // This adds nothing, but has to see the journals and the holds as one run left them.
   writer = store.Writer.open(folder)

@@ -155,6 +155,9 @@ pub type Writer {
   // So the first file is a base copy, and every other is a journal.
   claim (@latest is none) == @history.is_empty()
 
+// For a command that mustn't create the store, as `Writer.open` would.
+pub fn exists(path: Path) -> Bool { io.exists(path) }
+
 // Creates the folder if it's missing.
 pub fn Writer.open(path: Path) -> Writer {
   claim before io.Folder.open_to_edit(opened) { opened == path }
