@@ -1,7 +1,7 @@
 // The difference between one snapshot and the next.
 import ./serials { Serial, is_newer }
-import ./snapshots { Snapshot, is_key, is_record }
-import ./text_lines { joined }
+import ./snapshots { Snapshot, is_record }
+import ./text_lines { is_word, joined }
 
 // An addition or a change holds the new record's line after its key.
 pub type Edit = add(Text) | change(Text) | delete
@@ -18,7 +18,7 @@ pub type Journal {
 spec fn is_writable(key: [u8], entry: Edit) -> Bool {
   match entry {
     :add(rest) | :change(rest) => is_record(key, rest)
-    :delete => is_key(key)
+    :delete => is_word(key)
   }
 }
 

@@ -25,7 +25,8 @@ pub fn key(origin: Origin, id: Id) -> Text {
   codec.hex(sha256.sha256("{id.digest}\n{origin.message_id else ""}\n{origin.date else ""}"))
 }
 
-pub fn is_key(text: Str) -> Bool {
+// Whether it's written as a SHA-256 is. Each line's key is one, and so is a snapshot's digest.
+pub fn is_sha256(text: Str) -> Bool {
   text.size == 64 and text.bytes.all(c => c is '0'..='9' | 'a'..='f')
 }
 
@@ -54,7 +55,7 @@ pub fn load(folder: io.Folder, ledger: Ledger) -> Lines {
 
 fn parse_line(line: Str) -> (Str, Str)? {
   (line_key, some(rest)) = line.cut(' ') else return none
-  if is_key(line_key) { (line_key, rest) } else { none }
+  if is_sha256(line_key) { (line_key, rest) } else { none }
 }
 
 // The caller has to hold the store's lock from `load` until now.

@@ -16,11 +16,10 @@ pub type Verdict =
   | refused(reason: Text, is_as_before: Bool)
   | held(reason: Text)
 
-// There's a verdict for each arrival, and the queue's tickets are their indexes. `known` has the
-// snapshots that are stored or queued.
+// There's a verdict for each arrival, and the queue's tickets are their indexes.
 pub data Plan {
   queue: Queue,
-  known: Set<Id>,
+  stored_or_queued: Set<Id>,
   refusals: Refusals,
   holds: Holds,
   verdicts: List<Verdict> = [],
@@ -59,7 +58,7 @@ pub fn Plan.new(
 
   var plan = Plan {
     queue: Queue.new(latest?.serial),
-    known: past.stored,
+    stored_or_queued: past.stored,
     refusals: past.refusals,
     holds,
   }
@@ -120,7 +119,7 @@ fn passes_sender_rule(arrival: Arrival, terms: Terms) -> Bool {
 
 fn Plan.consider(edit self, arrivals: [Arrival], ticket: Size, terms: Terms) -> Verdict {
   arrival = arrivals[ticket]
-  if @known.has(arrival.id) { return :duplicate }
+  if @stored_or_queued.has(arrival.id) { return :duplicate }
   if @refusals.get(arrival.key) is some(earlier) {
     return :refused(earlier.reason, is_as_before: true)
   }
@@ -141,7 +140,7 @@ fn Plan.consider(edit self, arrivals: [Arrival], ticket: Size, terms: Terms) -> 
     return :refused(reason, is_as_before: false)
   }
 
-  @known.add(arrival.id)
+  @stored_or_queued.add(arrival.id)
   :queued
 }
 

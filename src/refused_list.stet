@@ -49,7 +49,7 @@ fn parse(text: Str) -> RefusedMail { parse_with_rival(text) else RefusedMail(tex
 fn parse_with_rival(text: Str) -> RefusedMail? {
   (reason, some(rest)) = text.cut_text(serial_label) else return none
   (digits, some(digest)) = rest.cut_text(digest_label) else return none
-  if not ledgers.is_key(digest) { return none }
+  if not ledgers.is_sha256(digest) { return none }
 
   rival = Id { serial: try serials.parse(digits), digest }
   RefusedMail { reason, rival, serial_width: digits.size }

@@ -2,7 +2,7 @@
 import codec
 import sha256
 import ./serials { Serial }
-import ./text_lines { joined }
+import ./text_lines { is_word, joined }
 
 // Each record's key, with the rest of its line. The rest includes the space or tab after the key,
 // so that the two together are the line exactly as it was sent.
@@ -11,13 +11,9 @@ pub type Records = Map<Text, Text>
 pub type Snapshot { pub serial: Serial, pub readonly records: Records }
   claim every key, rest in @records { is_record(key, rest) }
 
-pub spec fn is_key(key: [u8]) -> Bool {
-  key.size > 0 and every c in key { c != ' ' and c != '\t' and c != '\r' and c != '\n' }
-}
-
 // Whether these can be written as one line, and told apart again.
 pub spec fn is_split_line(key: [u8], rest: [u8]) -> Bool {
-  is_key(key)
+  is_word(key)
     and (rest.size == 0 or rest[0] == ' ' or rest[0] == '\t')
     and every c in rest { c != '\r' and c != '\n' }
 }
@@ -248,10 +244,11 @@ pub fn Snapshot.render(self) -> Text {
   text
 }
 
-// Whether this has the snapshot's serial, and the SHA-256 of its text.
+// Whether this has the snapshot's serial, and the SHA-256 of its text. The digest has to be one
+// word, so that it reads back from the first line of a stored file.
 pub spec fn Id.identifies(self, snapshot: Snapshot) -> Bool {
   @serial == snapshot.serial
-    and is_key(@digest)
+    and is_word(@digest)
     and @digest == codec.hex_of(sha256.sha256_of(joined(snapshot.lines())))
 }
 

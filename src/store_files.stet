@@ -2,6 +2,7 @@
 import ./journals
 import ./serials { Serial, is_newer }
 import ./snapshots { Id, Snapshot }
+import ./text_lines { is_word }
 
 // Every file begins with a line that identifies the snapshot as it was in the mail.
 fn header(original: Id) -> Text { "original {original.serial} sha256 {original.digest}" }
@@ -12,7 +13,7 @@ pub fn parse_header(line: [u8]) -> Id? {
 }
 
 proof fn header_reads_back(original: Id) {
-  require snapshots.is_key(original.digest)
+  require is_word(original.digest)
   claim parse_header(header(original)) == original and not header(original).has('\n')
 }
 

@@ -4,6 +4,11 @@ spec fn is_one_line(line: [u8]) -> Bool {
   every c in line { c != '\r' and c != '\n' }
 }
 
+// Whether a line that's split at its blanks would keep this in one piece.
+pub spec fn is_word(text: [u8]) -> Bool {
+  text.size > 0 and every c in text { c != ' ' and c != '\t' and c != '\r' and c != '\n' }
+}
+
 // The text that has these lines.
 pub spec fn joined(lines: [List<u8>]) -> [u8] { lines.flat_map(line => line + "\n") }
 
