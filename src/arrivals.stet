@@ -15,7 +15,7 @@ pub data Place { offset: Size, index: Size }
 pub data Arrival { id: Id, origin: Frozen<Origin>, sender: Frozen<Text>?, place: Place, key: Text }
 
 pub type Finding =
-  | snapshot(ticket: Size)  // The ticket is an index in the survey's arrivals.
+  | snapshot(arrival_index: Size)
   | malformed(Frozen<Origin>, snapshots.FormatError)
   | no_snapshot(Frozen<Origin>)
   | unreadable(Frozen<Origin>, mail.Unreadable)

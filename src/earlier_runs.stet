@@ -47,7 +47,7 @@ pub NotHeld is Shown {
   fn text(self) -> LogLine { "that snapshot isn't held, or isn't in this mailbox" }
 }
 
-// Returns the ticket of the first arrival that has this digest, and is still held.
+// Returns the index of the first arrival that has this digest, and is still held.
 pub fn Past.find_held(self, arrivals: [Arrival], digest: Str) -> Size {
   arrivals.find_where(arrival => {
     arrival.id.digest == digest and @holds.has(arrival.key) and not @has_settled(arrival)

@@ -134,15 +134,15 @@ fn store_queue(
 ) -> Int {
   proved require queue.stored == writer.latest?.serial
 
-  var second_reading = SecondReading.new(queue.waiting.map(waiting => arrivals[waiting.ticket]))
+  var second_reading = SecondReading.new(queue.waiting.map(waiting => arrivals[waiting.index]))
   for done, waiting in queue.waiting {
     invariant store.Writer.append.calls.size == done and store.Writer.append never failed
     invariant writer.latest?.serial
       == if done == 0 { queue.stored } else { queue.waiting[done - 1].serial }
 
-    arrival = arrivals[waiting.ticket]
+    arrival = arrivals[waiting.index]
     snapshot = second_reading.read(mailbox, arrival) else fail MailboxChanged {}
-    if snapshot.serial != waiting.serial { panic("the ticket is for another snapshot") }
+    if snapshot.serial != waiting.serial { panic("the queue has the index of another arrival") }
 
     // The plan was made from cached counts, so this measures what's really about to be stored.
     if writer.latest is some(before) and not terms.is_waived_for(arrival.id) {
@@ -176,11 +176,11 @@ fn report_skipped(edit report: Report, survey: Survey, plan: Plan) {
         reason = cause.text()
         report.add(Trouble { kind: :refused, origin: origin.value, reason, can_be_known: false })
       }
-      :snapshot(ticket) => match plan.verdicts[ticket] {
+      :snapshot(arrival_index) => match plan.verdicts[arrival_index] {
         :queued | :held(_) => {}
         :duplicate => report.totals.duplicates += 1
         :refused(text, is_as_before) => {
-          origin = survey.arrivals[ticket].origin.value
+          origin = survey.arrivals[arrival_index].origin.value
           reason = system.unquoted_line(text)
           report.add(Trouble { kind: :refused, origin, reason, is_as_before })
         }
@@ -192,10 +192,10 @@ fn report_skipped(edit report: Report, survey: Survey, plan: Plan) {
 fn report_held(edit report: Report, survey: Survey, plan: Plan) {
   claim report.totals.refused == old report.totals.refused
 
-  for ticket, arrival in survey.arrivals {
+  for arrival_index, arrival in survey.arrivals {
     invariant report.follows_from(old report) and report.totals.refused == old report.totals.refused
 
-    :held(text) = plan.verdicts[ticket] else continue
+    :held(text) = plan.verdicts[arrival_index] else continue
     reason = system.unquoted_line("{text}, sha256 {arrival.id.digest}")
     report.add(Trouble { kind: :held, origin: arrival.origin.value, reason })
   }

@@ -4,8 +4,8 @@ import ./serials { Serial, are_opposite, is_newer }
 // Each case holds the serial that the refused one was compared with.
 pub type Refusal = older_than(Serial) | ambiguous_with(Serial) | same_as(Serial)
 
-// `ticket` is the caller's way to find the snapshot again.
-pub data Waiting { serial: Serial, ticket: Size }
+// `index` says where the snapshot is in the caller's own list.
+pub data Waiting { serial: Serial, index: Size }
 
 // The snapshots to store, in order, after the one that has the serial `stored`.
 pub type Queue { pub readonly stored: Serial?, pub readonly waiting: List<Waiting> }

@@ -2,8 +2,8 @@ data Outcome { order: List<Serial>, refusals: List<Refusal> = [] }
 
 fn offer_all(stored: Serial?, arrivals: [Serial]) -> Outcome {
   var queue = Queue.new(stored), refusals = List<Refusal>()
-  for ticket, serial in arrivals {
-    if queue.offer(Waiting { serial, ticket }) is some(refusal) { refusals.push(refusal) }
+  for index, serial in arrivals {
+    if queue.offer(Waiting { serial, index }) is some(refusal) { refusals.push(refusal) }
   }
 
   Outcome { order: queue.waiting.map(waiting => waiting.serial), refusals }

@@ -16,7 +16,7 @@ pub type Verdict =
   | refused(reason: Text, is_as_before: Bool)
   | held(reason: Text)
 
-// There's a verdict for each arrival, and the queue's tickets are their indexes.
+// The verdicts and the queue both go by the indexes of the arrivals.
 pub data Plan {
   queue: Queue,
   stored_or_queued: Set<Id>,
@@ -44,9 +44,9 @@ pub fn Plan.new(
   // What's queued isn't reported as anything else, and has passed the rules on its mail.
   claim if succeeds {
     result.verdicts.size == arrivals.size and every waiting in result.queue.waiting {
-      waiting.ticket < arrivals.size
-        and result.verdicts[waiting.ticket] is :queued
-        and may_be_stored(arrivals[waiting.ticket], past, terms)
+      waiting.index < arrivals.size
+        and result.verdicts[waiting.index] is :queued
+        and may_be_stored(arrivals[waiting.index], past, terms)
     }
   }
 
@@ -63,19 +63,19 @@ pub fn Plan.new(
     holds,
   }
 
-  for ticket in 0..arrivals.size {
-    invariant plan.verdicts.size == ticket and plan.queue.stored == latest?.serial
+  for arrival_index in 0..arrivals.size {
+    invariant plan.verdicts.size == arrival_index and plan.queue.stored == latest?.serial
     invariant if terms.accepted is none {
       every key, _ in past.holds { plan.holds.has(key) }
     }
 
     invariant every waiting in plan.queue.waiting {
-      waiting.ticket < ticket
-        and plan.verdicts[waiting.ticket] is :queued
-        and may_be_stored(arrivals[waiting.ticket], past, terms)
+      waiting.index < arrival_index
+        and plan.verdicts[waiting.index] is :queued
+        and may_be_stored(arrivals[waiting.index], past, terms)
     }
 
-    verdict = plan.consider(arrivals, ticket, terms)
+    verdict = plan.consider(arrivals, arrival_index, terms)
     plan.verdicts.push(verdict)
   }
 
@@ -117,8 +117,8 @@ fn passes_sender_rule(arrival: Arrival, terms: Terms) -> Bool {
   terms.policy.allows_sender(arrival.sender?.value) or terms.is_waived_for(arrival.id)
 }
 
-fn Plan.consider(edit self, arrivals: [Arrival], ticket: Size, terms: Terms) -> Verdict {
-  arrival = arrivals[ticket]
+fn Plan.consider(edit self, arrivals: [Arrival], arrival_index: Size, terms: Terms) -> Verdict {
+  arrival = arrivals[arrival_index]
   if @stored_or_queued.has(arrival.id) { return :duplicate }
   if @refusals.get(arrival.key) is some(earlier) {
     return :refused(earlier.reason, is_as_before: true)
@@ -133,9 +133,9 @@ fn Plan.consider(edit self, arrivals: [Arrival], ticket: Size, terms: Terms) -> 
     return :held(reason)
   }
 
-  if @queue.offer(Waiting { serial, ticket }) is some(refusal) {
+  if @queue.offer(Waiting { serial, index: arrival_index }) is some(refusal) {
     reason = explain(serial, refusal)
-    rival = @queue.rival(refusal).map(waiting => arrivals[waiting.ticket].id)
+    rival = @queue.rival(refusal).map(waiting => arrivals[waiting.index].id)
     @refusals[arrival.key] = RefusedMail(reason, rival)
     return :refused(reason, is_as_before: false)
   }

@@ -22,12 +22,13 @@ pub fn find_holds(
   screen.holds
 }
 
-// A ticket is an index in `candidates`. There may be a round for each snapshot that's held, so a
-// round only compares numbers, and nothing is counted twice.
+// Every index here is into `candidates`, which leaves out some of the run's arrivals. There may be
+// a round for each snapshot that's held, so a round only compares numbers, and nothing is counted
+// twice.
 type Screen {
   candidates: [Arrival],
   remaining: List<Waiting>,
-  first_copies: List<Size>,  // For each ticket, the first that has the same snapshot.
+  first_copies: List<Size>,  // For each candidate, the first that has the same snapshot.
   second_reading: SecondReading,
   parsed: Map<Size, Snapshot> = Map(),
   counted: Map<(Size?, Size), Deletions> = Map(),
@@ -35,20 +36,20 @@ type Screen {
 }
 
 fn Screen.new(candidates: [Arrival]) -> Screen {
-  var tickets = Map<Id, Size>(), remaining = List<Waiting>(), first_copies = List<Size>()
-  for ticket, arrival in candidates {
-    remaining.push(Waiting { serial: arrival.id.serial, ticket })
-    first_copies.push(tickets.get_or_insert(arrival.id, ticket))
+  var first_by_id = Map<Id, Size>(), remaining = List<Waiting>(), first_copies = List<Size>()
+  for candidate_index, arrival in candidates {
+    remaining.push(Waiting { serial: arrival.id.serial, index: candidate_index })
+    first_copies.push(first_by_id.get_or_insert(arrival.id, candidate_index))
   }
 
-  second_reading = SecondReading.new(tickets.map((_, ticket) => candidates[ticket]))
+  second_reading = SecondReading.new(first_by_id.map((_, first) => candidates[first]))
   Screen { candidates, remaining, first_copies, second_reading }
 }
 
 fn Screen.put_in_order(self, latest: Serial?) -> Queue {
   var queue = Queue.new(latest), is_queued = List.filled(@candidates.size, false)
   for waiting in @remaining {
-    first_copy = @first_copies[waiting.ticket]
+    first_copy = @first_copies[waiting.index]
     if not is_queued[first_copy] { is_queued[first_copy] = queue.offer(waiting) is none }
   }
 
@@ -62,8 +63,8 @@ fn Screen.run_round(edit self, mailbox: Mailbox, latest: Snapshot?, terms: Terms
   var previous: Waiting? = none
   for place, waiting in order {
     if @excess(mailbox, latest, terms, previous, waiting) is some(reason) {
-      @holds[@candidates[waiting.ticket].key] = reason
-      @remaining.retain(other => other.ticket != waiting.ticket)
+      @holds[@candidates[waiting.index].key] = reason
+      @remaining.retain(other => other.index != waiting.index)
       if @may_have_affected_others(waiting, order[place + 1..]) { return :order_may_change }
     } else {
       previous = waiting
@@ -77,7 +78,7 @@ fn Screen.run_round(edit self, mailbox: Mailbox, latest: Snapshot?, terms: Terms
 // newer one only matters to those with its own serial. Without this, mail in reverse order takes
 // cubic time.
 fn Screen.may_have_affected_others(self, held: Waiting, newer: [Waiting]) -> Bool {
-  was_newest = newer.all(other => other.ticket > held.ticket)
+  was_newest = newer.all(other => other.index > held.index)
   was_newest or @remaining.any(other => other.serial == held.serial)
 }
 
@@ -90,8 +91,8 @@ fn Screen.excess(
   previous: Waiting?,
   waiting: Waiting,
 ) -> Text? {
-  Waiting { serial, ticket } = waiting
-  if terms.is_waived_for(@candidates[ticket].id) { return none }
+  Waiting { serial, index: candidate_index } = waiting
+  if terms.is_waived_for(@candidates[candidate_index].id) { return none }
 
   from = try (previous?.serial else latest?.serial)  // The base copy isn't measured.
   if not terms.policy.allows_jump(from, serial) {
@@ -99,7 +100,7 @@ fn Screen.excess(
   }
 
   if terms.policy.max_delete is none { return none }
-  deletions = @deletions(mailbox, latest, previous?.ticket, ticket)
+  deletions = @deletions(mailbox, latest, previous?.index, candidate_index)
   if terms.policy.allows_deletions(deletions) { return none }
   "serial {serial} deletes {deletions.gone} of {deletions.total} records"
 }
@@ -109,10 +110,10 @@ fn Screen.deletions(
   mailbox: Mailbox,
   latest: Snapshot?,
   previous: Size?,
-  ticket: Size,
+  candidate_index: Size,
 ) -> Deletions {
   before = previous.map(other => @first_copies[other])
-  after = @first_copies[ticket]
+  after = @first_copies[candidate_index]
   if @counted.get((before, after)) is some(deletions) { return deletions }
 
   // Snapshots are large, so just these two are kept. One of them is usually needed next.
@@ -129,7 +130,8 @@ fn Screen.deletions(
   deletions
 }
 
-fn Screen.parse(edit self, mailbox: Mailbox, ticket: Size) {
-  if @parsed.has(ticket) { return }
-  @parsed[ticket] = @second_reading.read(mailbox, @candidates[ticket]) else fail MailboxChanged {}
+fn Screen.parse(edit self, mailbox: Mailbox, candidate_index: Size) {
+  if @parsed.has(candidate_index) { return }
+  @parsed[candidate_index] = @second_reading.read(mailbox, @candidates[candidate_index])
+    else fail MailboxChanged {}
 }
