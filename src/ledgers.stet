@@ -60,7 +60,8 @@ fn parse_line(line: Str) -> (Str, Str)? {
 
 // The caller has to hold the store's lock from `load` until now.
 pub fn save(folder: io.Folder, ledger: Ledger, lines: Lines) {
-  text = lines.map((line_key, rest) => "{line_key} {rest}\n").join("")
+  var text = ""
+  for line_key, rest in lines { text.add("{line_key} {rest}\n") }
 
   // A Folder follows no link, so one that leads to the base copy or a journal can't harm it.
   folder.save(ledger.name, text)
