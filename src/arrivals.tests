@@ -1,7 +1,7 @@
 import io
 import system { FakeDisk }
 import tasks
-import ./helpers/sample_mail { attachment, entry, in_mailbox, multipart }
+import ./helpers/sample_mail { attachment, entry, in_mailbox, multipart, uuencoded_snapshot }
 import ./helpers/stores { parsed_snapshot }
 
 with Fs, Disk, FileInfo, FileControl = FakeDisk.new()
@@ -65,8 +65,6 @@ fn mail_of_many(header: Str, item: Item, count: Size) -> Text {
 
   header + multipart("m", parts)
 }
-
-const uuencoded_snapshot = "begin 644 x\n9<V5R:6%L(#(*96YD(&]F('-N87!S:&]T\"@``\n`\nend\nt\n"
 
 test "no mail takes memory for its header over and over, whatever it has many of" {
   set_time_limit(120s)

@@ -1,5 +1,7 @@
 import codec
-import ./helpers/sample_mail { attachment, message, multipart, snapshot }
+import ./helpers/sample_mail {
+  attachment, message, multipart, snapshot, typed_attachment, uuencoded_snapshot,
+}
 
 fn found(text: Str) -> List<Text> { snapshot_files(text).map(file => file.utf8_lossy()) }
 
@@ -41,6 +43,20 @@ test "a snapshot in the mail's own text, or in a bounced mail, isn't read" {
   bounced = "Content-Type: message/rfc822\n\n{attachment("7bit", file)}"
   expect found("Subject: hello\n\n{file}").is_empty()
   expect found(multipart("m", [bounced])) fails Unreadable.only_other_files
+}
+
+test "an attachment's charset is disregarded" {
+  file = snapshot(1, "a \u{1b}$B$\"\u{1b}(B")
+  expect found(typed_attachment("text/plain; charset=ISO-2022-JP", file)) == [file]
+}
+
+test "a uuencoded snapshot is read from the mail's text, unless that's in Base64" {
+  expect found("\n{uuencoded_snapshot}") == [snapshot(2, "")]
+  expect found("Content-Transfer-Encoding: base64\n\n{codec.base64(uuencoded_snapshot)}").is_empty()
+}
+
+test "a multipart mail whose first Content-Type is text/plain passes for text" {
+  expect found("Content-Type: text/plain\n{message("m", snapshot(1, "a 1"))}").is_empty()
 }
 
 test "a damaged mail fails" {

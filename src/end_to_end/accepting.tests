@@ -122,6 +122,17 @@ test "accepting doesn't release a mail that's in another mailbox" with scenarios
   })
 }
 
+test "of two --accept options, only the last counts" with scenarios {
+  with_tool(() => {
+    write_file("db/policy", "max-jump 2\n")
+    entries = [entry("a", 1, "x 1"), entry("b", 5, "x 2"), entry("c", 9, "x 3")]
+    _ = ingest_mail(entries)
+    result = ingest_mail(entries, "--accept {digest(5, "x 2")} --accept {digest(9, "x 3")}")
+    expect last_line(result) == "1 stored, 1 duplicate, 0 refused, 1 held"
+    expect stored_snapshots() == [snapshot(1, "x 1"), snapshot(9, "x 3")]
+  })
+}
+
 // Snapshots that can't be decided on.
 table Unheld | serial: Int | records: Str {
   stored     | 1           | "x 1"

@@ -73,3 +73,6 @@ pub fn troubled_mail() -> List<Text> {
 }
 
 pub const troubled_policy = "max-jump 1000\n"
+
+// This is `snapshot(2, "")`.
+pub const uuencoded_snapshot = "begin 644 x\n9<V5R:6%L(#(*96YD(&]F('-N87!S:&]T\"@``\n`\nend\nt\n"
