@@ -1,5 +1,5 @@
-// A slow model of `--new-only`, written from the rules in README.md. It shares no code with the
-// program, and works on what a run without the option has printed. Its mail has no Date.
+// A slow model of `--new-only`, written from the rules in README.md and NOTES.md. It shares no code
+// with the program, and works on what a run without the option has printed. Its mail has no Date.
 import server/scenarios { CommandResult }
 
 // Each is a verdict, a Message-ID and a reason.

@@ -1,6 +1,6 @@
-// A slow model of ingest under a policy, written from the rules in README.md. It shares no code
-// with the program. Serials are in eighths of the circle, so that they repeat, wrap and are
-// opposite.
+// A slow model of ingest under a policy, written from the rules in README.md and NOTES.md. It
+// shares no code with the program. Serials are in eighths of the circle, so that they repeat, wrap
+// and are opposite.
 import ./helpers/sample_mail { digest, entry_from }
 
 pub type Eighth = Int where 0 <= it <= 7
